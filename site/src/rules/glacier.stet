@@ -1,0 +1,136 @@
+// The slab with its cuts. Every change goes through `Glacier.new`, which refuses any that would
+// break a rule.
+import ./cut { Cut, Knob }
+import ./geometry { Point, are_apart, contains }
+import ./pose { Pose }
+import ./section { Section, is_joined, lay_out }
+
+// The hiker's camp and the flag stand on these lengths of ice, which can't be cut.
+pub const head_room = 70
+pub const snout_room = 70
+
+// A forked cut counts as one of the cuts, and as one of the forks too.
+pub data Allowance { cuts: Size, forks: Size = 0 }
+
+pub type Length = Int where 200 <= it <= 2000
+
+// The head of the slab is frozen to the mountain, in this pose.
+pub data Slab { head: Pose, length: Length, allowance: Allowance }
+
+pub type Refusal = out_of_cuts | out_of_forks | near_end | crowded | overlap | out_of_range
+
+// The cuts and the sections are in order from the head to the snout.
+pub type Glacier {
+  pub readonly slab: Slab,
+  pub readonly cuts: List<Cut>,
+  pub readonly sections: List<Section>,
+}
+  // The cuts never exceed the allowance, and the ice is in no more pieces than they make.
+  claim @cuts.size <= @slab.allowance.cuts
+  claim count_forks(@cuts) <= @slab.allowance.forks
+  claim @sections.size == 1 + @cuts.size + count_forks(@cuts)
+
+  // The head stays where it is, and every hinge stays joined.
+  claim identical(@sections[0].pose, @slab.head)
+  claim every i in 1..@sections.size { is_joined(@sections[i - 1], @sections[i]) }
+
+  // No two sections overlap.
+  claim are_all_apart(@sections)
+
+pub fn count_forks(cuts: [Cut]) -> Size { cuts.count(cut => cut.is_forked()) }
+
+fn are_all_apart(sections: [Section]) -> Bool {
+  claim result == every later in 0..sections.size {
+    every earlier in 0..later {
+      are_apart(sections[earlier].corners, sections[later].corners)
+    }
+  }
+
+  for later, section in sections {
+    if not sections[..later].all(other => are_apart(other.corners, section.corners)) {
+      return false
+    }
+  }
+
+  true
+}
+
+pub fn Glacier.new(slab: Slab, cuts: [Cut]) -> Glacier {
+  claim if succeeds { identical(result.slab, slab) and result.cuts == cuts }
+
+  if cuts.size > slab.allowance.cuts { fail Refusal.out_of_cuts }
+  if count_forks(cuts) > slab.allowance.forks { fail Refusal.out_of_forks }
+  for index, cut in cuts {
+    if not cut.is_between(head_room, slab.length - snout_room) { fail Refusal.near_end }
+    if index > 0 and not cuts[index - 1].is_clear_before(cut) { fail Refusal.crowded }
+  }
+
+  sections = lay_out(slab.head, slab.length, cuts)
+  if not are_all_apart(sections) { fail Refusal.overlap }
+  Glacier { slab, cuts, sections }
+}
+
+pub fn Glacier.uncut(slab: Slab) -> Glacier {
+  Glacier(slab, []) catch _ { panic("a slab with no cuts breaks no rule") }
+}
+
+pub fn Glacier.cuts_left(self) -> Size { @slab.allowance.cuts - @cuts.size }
+
+pub fn Glacier.forks_left(self) -> Size { @slab.allowance.forks - count_forks(@cuts) }
+
+// Returns the index of the section that lies over a position in the valley.
+pub fn Glacier.section_at(self, position: Point) -> Size? {
+  @sections.find_where(section => contains(section.corners, position))
+}
+
+// Returns the index of the section just above a cut. Changing the cut doesn't move that one.
+pub fn Glacier.section_above(self, cut: Size) -> Size { cut + count_forks(@cuts[..cut]) }
+
+// Returns the new cut's index.
+pub fn Glacier.add(edit self, cut: Cut) -> Size {
+  claim if fails { identical(self, old self) }
+  claim if succeeds {
+    @cuts == (old @cuts)[..result] + [cut] + (old @cuts)[result..]
+  }
+
+  // Cuts that don't cross are in the same order as their midpoints.
+  index = @cuts.count(other => 2 * other.position + other.slant < 2 * cut.position + cut.slant)
+  self = Glacier(@slab, @cuts[..index] + [cut] + @cuts[index..])
+  index
+}
+
+// This can be refused too, since the ice below the cut swings shut, and may land on other ice.
+pub fn Glacier.remove(edit self, index: Size) {
+  require index < @cuts.size
+  claim if fails { identical(self, old self) }
+  claim if succeeds { @cuts == (old @cuts)[..index] + (old @cuts)[index + 1..] }
+
+  self = Glacier(@slab, @cuts[..index] + @cuts[index + 1..])
+}
+
+pub fn Glacier.replace(edit self, index: Size, cut: Cut) {
+  require index < @cuts.size
+  claim if fails { identical(self, old self) }
+  claim if succeeds {
+    @cuts == (old @cuts)[..index] + [cut] + (old @cuts)[index + 1..]
+  }
+
+  self = Glacier(@slab, @cuts[..index] + [cut] + @cuts[index + 1..])
+}
+
+// Moves a knob toward a value one notch at a time, so that ice can't jump through other ice. If
+// something stops it short, it stays there, and this returns the reason.
+pub fn Glacier.adjust(edit self, index: Size, knob: Knob, target: Int) -> Refusal? {
+  require index < @cuts.size
+  claim @cuts.size == old @cuts.size
+  claim (result is none) == (@cuts[index].get(knob) == target)
+
+  while @cuts[index].get(knob) != target {
+    value = @cuts[index].get(knob)
+    next = if value < target { value + 1 } else { value - 1 }
+    moved = @cuts[index].with_knob(knob, next) else return :out_of_range
+    @replace(index, moved) catch refusal { return refusal }
+  }
+
+  none
+}
