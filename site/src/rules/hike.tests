@@ -1,0 +1,101 @@
+import ./cut { Cut, Fork, Opening, slab_width }
+import ./footing { Pool, camp_spot, flag_spot, is_firm }
+import ./geometry { contains, point }
+import ./glacier { Glacier, Move, played, test_slab }
+
+fn hike_over(cuts: [Cut], pools: [Pool] = []) -> Hike {
+  plan_hike(Ground(Glacier(test_slab(), cuts), pools))
+}
+
+fn widths(hike: Hike) -> List<F64> { hike.steps().map(step => step.leap.length().round_to(2)) }
+
+fn opened(opening: Opening) -> Cut { Cut { side: :left, position: 300, opening } }
+
+test "on whole ice the hiker walks straight to the flag" {
+  hike = hike_over([])
+  expect hike.is_open and hike.trail() == [point(36.0, 40.0), point(964.0, 40.0)]
+}
+
+// At a distance r from its hinge, a gap that's open by an angle a is 2 r sin(a / 2) wide.
+test "a square cut can be crossed at 41 degrees, and not at 42" {
+  expect hike_over([opened(41)]).is_open and widths(hike_over([opened(41)])) == [9.81]
+  expect not hike_over([opened(42)]).is_open and widths(hike_over([opened(42)])) == [10.03]
+}
+
+test "a slanted cut gapes wider than a square one, at the same angle" {
+  expect widths(hike_over([opened(30)])) == [7.25]
+  expect widths(hike_over([Cut { ..opened(30), slant: 60 }])) == [9.06]
+}
+
+test "a fork's wedge makes one wide gap into two narrow ones" {
+  expect not hike_over([opened(70)]).is_open
+  hike = hike_over([opened(70).toggled_fork()])
+  expect hike.is_open and widths(hike) == [9.72, 9.72]
+}
+
+test "a pool by the hinge sends the hiker to where the gap is wider" {
+  pools = [Pool { center: point(300.0, 66.0), radius: 15.5 }]
+  expect widths(hike_over([opened(19)], pools: pools)) == [9.9]
+  expect not hike_over([opened(20)], pools: pools).is_open
+}
+
+test "every gap that's too wide is found, and the trail ends at the first" {
+  hike = hike_over([
+    Cut { side: :left, position: 200, opening: 10 },
+    Cut { side: :right, position: 400, opening: 60 },
+    Cut { side: :left, position: 600, opening: 20 },
+    Cut { side: :left, position: 800, opening: 45 },
+  ])
+
+  expect hike.steps().filter(step => step.is_too_wide()).map(step => step.crevasse) == [1, 3]
+  brink = hike.stops[hike.trail().size - 1]
+  expect brink.section == 1 and distance(brink.spot, point(400.0, 14.0)) < 1e-9
+}
+
+const scattered_pools = List.filled_by(6, i => Pool {
+  center: point(140.0 * F64(i + 1), [20.0, 40.0, 62.0][i % 3]),
+  radius: 17.0,
+})
+
+test "a hike is blocked just when one of its steps is too wide" (moves: List<Move>) {
+  hike = plan_hike(Ground(played(test_slab(), moves), scattered_pools))
+  expect hike.stops.last()?.spot == point(964.0, 40.0)
+  expect hike.is_open == not hike.steps().any(step => step.is_too_wide())
+}
+
+// This knows nothing of footholds. It floods a grid on the slab, and passes from a cell to the next
+// if the two are close enough together in the valley.
+fn can_flood(ice: Glacier, longest_step: F64) -> Bool {
+  var queue: List<(Int, Int)> = [(18, 20)], seen = Set.of(queue)
+  while queue.pop() is some((column, row)) {
+    if column == 482 { return true }
+    here = cell_position(ice, column, row) else continue
+    for next in [(column - 1, row), (column, row - 1), (column, row + 1), (column + 1, row)] {
+      if seen.has(next) { continue }
+      there = cell_position(ice, next.0, next.1) else continue
+      if distance(here, there) > longest_step { continue }
+      seen.add(next)
+      queue.push(next)
+    }
+  }
+
+  false
+}
+
+fn cell_position(ice: Glacier, column: Int, row: Int) -> Point? {
+  spot = point(2.0 * F64(column) + 0.013, 2.0 * F64(row))
+  if not is_firm(spot, scattered_pools) { return none }
+  (try ice.sections.first_where(section => contains(section.outline, spot))).pose.place(spot)
+}
+
+// Cells are 2 apart, so the flood's answer is only certain when it has that much to spare, and a
+// little more for a cell that falls short of the last firm ice.
+test "the hiker gets through when a flood of the whole slab does" (moves: List<Move>) {
+  set_time_limit(120s)
+  ice = played(test_slab(), moves)
+  if plan_hike(Ground(ice, scattered_pools)).is_open {
+    expect can_flood(ice, stride + 4.0)
+  } else {
+    expect not can_flood(ice, stride - 2.0)
+  }
+}

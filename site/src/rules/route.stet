@@ -1,0 +1,152 @@
+// What counts as a route from the camp to the flag, and a search that finds one if there is one.
+import ./footing { Foothold, Ground, are_facing, camp, can_walk, flag }
+import ./geometry { distance }
+
+// The widest gap that the hiker can step across is a meter.
+pub const stride = 10.0
+
+// A route is a list of indexes into the ground's footholds.
+pub spec fn is_route(ground: Ground, longest_step: F64, route: [Size]) -> Bool {
+  route.first() == camp and route.last() == flag and is_passable(ground, longest_step, route)
+}
+
+spec fn is_passable(ground: Ground, longest_step: F64, route: [Size]) -> Bool {
+  (every i in 0..route.size { route[i] < ground.footholds.size })
+    and (every i in 1..route.size { can_move(ground, longest_step, route[i - 1], route[i]) })
+}
+
+pub fn can_move(ground: Ground, longest_step: F64, from: Size, to: Size) -> Bool {
+  (here, there) = (ground.footholds[from], ground.footholds[to])
+  if here.section == there.section { return can_walk(here, there, ground.pools) }
+  are_facing(here, there) and distance(here.position, there.position) <= longest_step
+}
+
+// The hiker will go well out of her way for a narrower gap.
+fn effort(here: Foothold, there: Foothold) -> F64 {
+  length = distance(here.position, there.position)
+  if here.section == there.section { return length }
+  if length <= stride { 12.0 * length } else { 1e7 + 1e3 * length }
+}
+
+// The easiest way to a foothold that's been found so far.
+data Visit { effort: F64, from: Size }
+
+// This is Dijkstra's algorithm.
+pub fn search(ground: Ground, longest_step: F64) -> List<Size>? {
+  claim if result is some(route) { is_route(ground, longest_step, route) }
+  claim if result is none {
+    every route: List<Size> { not is_route(ground, longest_step, route) }
+  }
+
+  count = ground.footholds.size
+  var visits = List<Visit?>.filled(count, none), is_settled = List.filled(count, false)
+  visits[camp] = Visit { effort: 0.0, from: camp }
+  while easiest_unsettled(visits, is_settled) is some((from, so_far)) {
+    invariant is_settled.size == count and not is_settled[flag]
+    invariant are_sound(ground, longest_step, visits)
+    invariant every i in 0..count {
+      if is_settled[i] { is_explored(ground, longest_step, visits, i) }
+    }
+
+    if from == flag { return trace_back(ground, longest_step, visits) }
+    explore(ground, longest_step, from, so_far, edit visits)
+    is_settled[from] = true
+  }
+
+  prove every route: List<Size> { not is_route(ground, longest_step, route) } by {
+    stays_visited(ground, longest_step, visits, route)
+  }
+
+  none
+}
+
+// Each visit came from a foothold that was visited too, by a move that the hiker can make.
+spec fn are_sound(ground: Ground, longest_step: F64, visits: [Visit?]) -> Bool {
+  visits.size == ground.footholds.size and visits[camp] is not none and every to in 1..visits.size {
+    if visits[to] is some(visit) {
+      visit.from < visits.size
+        and visits[visit.from] is not none
+        and can_move(ground, longest_step, visit.from, to)
+    }
+  }
+}
+
+// Every foothold that's one move from this one has been visited.
+spec fn is_explored(ground: Ground, longest_step: F64, visits: [Visit?], from: Size) -> Bool {
+  every to in 0..visits.size {
+    if can_move(ground, longest_step, from, to) { visits[to] is not none }
+  }
+}
+
+fn explore(ground: Ground, longest_step: F64, from: Size, so_far: F64, edit visits: List<Visit?>) {
+  proved require are_sound(ground, longest_step, visits)
+  proved require from < visits.size and visits[from] is not none
+  claim are_sound(ground, longest_step, visits) and is_explored(ground, longest_step, visits, from)
+  claim every i in 0..visits.size {
+    if (old visits)[i] is not none { visits[i] is not none }
+  }
+
+  for to in 0..visits.size {
+    invariant are_sound(ground, longest_step, visits)
+    invariant every i in 0..visits.size {
+      if (old visits)[i] is not none { visits[i] is not none }
+    }
+
+    invariant every i in 0..to {
+      if can_move(ground, longest_step, from, i) { visits[i] is not none }
+    }
+
+    total = so_far + effort(ground.footholds[from], ground.footholds[to])
+    if visits[to] is some(known) and known.effort <= total { continue }
+    if can_move(ground, longest_step, from, to) { visits[to] = Visit { effort: total, from } }
+  }
+}
+
+fn easiest_unsettled(visits: [Visit?], is_settled: [Bool]) -> (Size, F64)? {
+  proved require is_settled.size == visits.size
+  claim if result is some((index, _)) { index < visits.size and visits[index] is not none }
+  claim if result is none {
+    every i in 0..visits.size { visits[i] is none or is_settled[i] }
+  }
+
+  var best: (Size, F64)? = none
+  for index, found in visits {
+    visit = found else continue
+    if is_settled[index] or (best is some((_, least)) and least <= visit.effort) { continue }
+    best = (index, visit.effort)
+  }
+
+  best
+}
+
+fn trace_back(ground: Ground, longest_step: F64, visits: [Visit?]) -> List<Size> {
+  proved require are_sound(ground, longest_step, visits) and visits[flag] is not none
+  claim is_route(ground, longest_step, result)
+
+  var route: List<Size> = [flag]
+  while route[0] != camp {
+    invariant route.last() == flag and is_passable(ground, longest_step, route)
+    invariant visits[route[0]] is not none
+
+    visit = visits[route[0]] else panic("a route only passes footholds that were visited")
+    route.insert(0, visit.from)
+  }
+
+  route
+}
+
+// Once all that was visited has been explored, no walk from the camp gets anywhere else.
+proof fn stays_visited(ground: Ground, longest_step: F64, visits: [Visit?], route: [Size]) {
+  require are_sound(ground, longest_step, visits)
+  require every i in 0..visits.size {
+    if visits[i] is not none { is_explored(ground, longest_step, visits, i) }
+  }
+
+  claim if route.first() == camp and is_passable(ground, longest_step, route) {
+    visits[route[route.size - 1]] is not none
+  }
+
+  if route.size > 1 {
+    stays_visited(ground, longest_step, visits, route[..route.size - 1])
+  }
+}
