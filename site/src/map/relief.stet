@@ -1,0 +1,82 @@
+// The mountains round a valley, as a mesh of shaded triangles. They're only scenery.
+import vectors { Vec3, vec3 }
+import ../rules/geometry { Point, distance, point }
+import ../rules/level { map_height, map_width }
+import ./paths
+
+const cell = 44.0
+
+// The mesh runs this far past the map, to fill a window of another shape.
+const overhang = 440.0
+
+const highest = 210.0
+const bands = 12
+const shades = 12
+
+// All the triangles of one color, which keeps the number of elements small.
+pub data Facets { color: Vec3<F64>, path: Text }
+
+pub fn mountains(stream: [Point]) -> List<Facets> {
+  mesh = grid(stream)
+  var by_tone = Map<(Int, Int), Text>()
+  for row in 1..mesh.size {
+    for column in 1..mesh[row].size {
+      (a, b) = (mesh[row - 1][column - 1], mesh[row - 1][column])
+      (c, d) = (mesh[row][column], mesh[row][column - 1])
+      halves = if (a.z - c.z).abs() < (b.z - d.z).abs() {
+        [[a, b, c], [a, c, d]]
+      } else {
+        [[a, b, d], [b, c, d]]
+      }
+
+      for corners in halves {
+        by_tone.get_or_insert(tone(corners), "").add(paths.polygon(corners.map(it => it.xy())))
+      }
+    }
+  }
+
+  by_tone.map((tone, path) => Facets { color: color(tone.0, tone.1), path })
+}
+
+fn grid(stream: [Point]) -> List<List<Vec3<F64>>> {
+  rows = ((map_height + 2.0 * overhang) / cell).to_int_clamped(0, 100) + 2
+  columns = ((map_width + 2.0 * overhang) / cell).to_int_clamped(0, 100) + 2
+  List.filled_by(rows, row => List.filled_by(columns, column => {
+    regular = point(F64(column), F64(row)) * cell - overhang
+    at = regular + (point(noise(regular), noise(regular + 7.0)) - 0.5) * (0.75 * cell)
+    Vec3.of(at, height(at, stream))
+  }))
+}
+
+// The ground climbs away from the stream, up to a maze of ridges.
+fn height(at: Point, stream: [Point]) -> F64 {
+  var nearest = F64.infinity()
+  for center in stream { nearest = min(nearest, distance(center, at)) }
+  climb = 1.0 - (-max(nearest - 55.0, 0.0) / 150.0).exp()
+  ridges = ridge(at.x * 0.0071 + 1.3 * (at.y * 0.0083).sin())
+    + ridge(at.y * 0.0093 - 1.1 * (at.x * 0.0067).cos())
+  highest * climb * (0.38 + 0.27 * ridges + 0.1 * noise(at))
+}
+
+fn ridge(phase: F64) -> F64 { 1.0 - phase.sin().abs() }
+
+fn noise(at: Point) -> F64 {
+  ((at.x * 12.9898 + at.y * 78.233).sin() * 43758.5453).floor_mod(1.0)
+}
+
+// Returns a triangle's band of height, and how squarely it faces the evening sun.
+fn tone(corners: [Vec3<F64>; 3]) -> (Int, Int) {
+  [a, b, c] = corners
+  normal = (b - a).cross(c - a).normalize_or_zero()
+  light = normal.dot(vec3(-0.62, -0.55, 0.56))
+  level = (a.z + b.z + c.z) / 3.0 / highest
+  ((level * F64(bands)).to_int_clamped(0, bands), (light * F64(shades)).to_int_clamped(0, shades))
+}
+
+fn color(band: Int, shade: Int) -> Vec3<F64> {
+  level = F64(band) / F64(bands)
+  light = F64(shade) / F64(shades)
+  shadow = vec3(44.0, 44.0, 78.0).mix(vec3(62.0, 60.0, 112.0), level)
+  sunlit = vec3(140.0, 112.0, 124.0).mix(vec3(255.0, 186.0, 150.0), level)
+  shadow.mix(sunlit, light * light).map(F64.round)
+}

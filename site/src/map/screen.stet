@@ -1,0 +1,26 @@
+// The camera that suits the window, and a way to keep things upright under it.
+import ../rules/geometry { Point }
+import ./camera { Camera }
+
+// The style sheet moves the panel below the map under the same condition.
+const tall_screen = "(max-aspect-ratio: 4 / 5)"
+
+pub var camera = suitable_camera()
+
+fn suitable_camera() -> Camera {
+  if Window.matches_media(tall_screen) { :tall } else { :wide }
+}
+
+task follow_window {
+  loop {
+    await Window.wait_for(["resize"])
+    @camera = suitable_camera()
+  }
+}
+
+// Draws its children round a position on the map, the right way up for the player.
+pub view Upright(at: Point, children: view(), ...g) {
+  <g transform="translate({at.x.to_fixed(2)} {at.y.to_fixed(2)}) rotate({-@camera.degrees})" ...>
+    children()
+  </g>
+}
