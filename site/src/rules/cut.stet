@@ -47,6 +47,8 @@ pub data Fork { spread: Spread, opening: Opening = 0 }
 
 pub fn Cut.is_forked(self) -> Bool { @fork is not none }
 
+pub fn Cut.total_opening(self) -> Int { @opening + @get(:second_opening) }
+
 pub fn Cut.mouth(self) -> Point { point(F64(@position + @slant), @side.y) }
 
 // Where a straight cut ends, or the middle of the base of a fork's wedge.

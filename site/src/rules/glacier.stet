@@ -17,7 +17,7 @@ pub type Length = Int where 200 <= it <= 2000
 // The head of the slab is frozen to the mountain, in this pose.
 pub data Slab { head: Pose, length: Length, allowance: Allowance }
 
-pub type Refusal = out_of_cuts | out_of_forks | near_end | crowded | overlap | out_of_range
+pub type Refusal = out_of_cuts | out_of_forks | near_end | crowded | overlap | shut | out_of_range
 
 // The cuts and the sections are in order from the head to the snout.
 pub type Glacier {
@@ -86,6 +86,8 @@ pub fn Glacier.section_at(self, position: Point) -> Size? {
 // Returns the index of the section just above a cut. Changing the cut doesn't move that one.
 pub fn Glacier.section_above(self, cut: Size) -> Size { cut + count_forks(@cuts[..cut]) }
 
+pub fn Glacier.pose_above(self, cut: Size) -> Pose { @sections[@section_above(cut)].pose }
+
 // Returns the new cut's index.
 pub fn Glacier.add(edit self, cut: Cut) -> Size {
   claim if fails { identical(self, old self) }
@@ -128,8 +130,26 @@ pub fn Glacier.adjust(edit self, index: Size, knob: Knob, target: Int) -> Refusa
   while @cuts[index].get(knob) != target {
     value = @cuts[index].get(knob)
     next = if value < target { value + 1 } else { value - 1 }
-    moved = @cuts[index].with_knob(knob, next) else return :out_of_range
+    moved = @cuts[index].with_knob(knob, next) else {
+      return if next < 0 and knob is :opening | :second_opening { :shut } else { :out_of_range }
+    }
+
     @replace(index, moved) catch refusal { return refusal }
+  }
+
+  none
+}
+
+// Swings the ice below a cut, until the cut is open by `target` degrees in all. A fork's two hinges
+// take turns, so that they end up as even as they can.
+pub fn Glacier.swing(edit self, index: Size, target: Int) -> Refusal? {
+  while @cuts[index].total_opening() != target {
+    cut = @cuts[index]
+    change = if cut.total_opening() < target { 1 } else { -1 }
+    is_seconds_turn = cut.is_forked() and (cut.get(:second_opening) - cut.opening) * change < 0
+    knob = if is_seconds_turn { Knob.second_opening } else { Knob.opening }
+    value = cut.get(knob) + change
+    if @adjust(index, knob, value) is some(refusal) { return refusal }
   }
 
   none

@@ -43,7 +43,7 @@ test "a swing stops where the ice meets itself" {
   // the sine of 21.2 degrees is 100 / 276.
   expect glacier.adjust(2, :opening, 90) == :overlap
   expect glacier.cuts[2].opening == 21
-  expect glacier.adjust(2, :opening, -5) == :out_of_range and glacier.cuts[2].opening == 0
+  expect glacier.adjust(2, :opening, -5) == :shut and glacier.cuts[2].opening == 0
 }
 
 test "a cut isn't healed if the ice would swing shut onto itself" {

@@ -1,0 +1,69 @@
+import ./geometry { point }
+import ./glacier { test_slab }
+
+fn stroke_cut(cuts: [Cut], x1: F64, y1: F64, x2: F64, y2: F64) -> Cut? {
+  cut_along(Glacier(test_slab(), cuts), Segment { from: point(x1, y1), to: point(x2, y2) })
+}
+
+test "a stroke cuts from the side that it comes from, along its own line" {
+  expect stroke_cut([], 300.0, -20.0, 300.0, 10.0) == Cut { side: :left, position: 300 }
+  expect stroke_cut([], 290.0, 100.0, 310.0, 60.0)
+    == Cut { side: :right, position: 340, slant: -40 }
+}
+
+test "a wobble is made square, and a slant that's too steep is limited" {
+  expect stroke_cut([], 300.0, 0.0, 305.0, 80.0) == Cut { side: :left, position: 300 }
+  expect stroke_cut([], 300.0, 0.0, 180.0, 80.0) == Cut { side: :left, position: 210, slant: 90 }
+}
+
+test "a click, a miss and a stroke along the ice make no cut" {
+  expect stroke_cut([], 300.0, -2.0, 300.0, 2.0) is none
+  expect stroke_cut([], 300.0, -60.0, 300.0, -1.0) is none
+  expect stroke_cut([], 300.0, 40.0, 500.0, 40.0) is none
+}
+
+// Below this cut the ice runs down the screen, from y = 80, with its left side at x = 280.
+const right_angle = Cut { side: :left, position: 200, opening: 90 }
+
+expect stroke_cut([right_angle], 300.0, 280.0, 250.0, 280.0) == Cut { side: :left, position: 400 }
+
+// Drags through each point in turn, with the first cut selected.
+fn dragged(cuts: [Cut], path: [(F64, F64)]) -> (List<Cut>, Refusal?) {
+  var glacier = Glacier(test_slab(), cuts), refusal: Refusal? = none
+  var drag = Drag.begin(glacier, 0, point(path[0].0, path[0].1), 10.0)
+  for (x, y) in path[1..] { refusal = drag.follow(edit glacier, point(x, y)) }
+  (glacier.cuts, refusal)
+}
+
+const shut = Cut { side: :left, position: 200 }
+
+test "a section swings through the angle that the pointer does" {
+  expect dragged([shut], [(240.0, 40.0), (300.0, 80.0)]) == ([Cut { ..shut, opening: 45 }], none)
+  mirrored = Cut { ..shut, side: :right }
+  expect dragged([mirrored], [(240.0, 40.0), (300.0, 0.0)]).0 == [Cut { ..mirrored, opening: 45 }]
+}
+
+test "a crevasse won't close past shut, or flip when the pointer circles its hinge" {
+  expect dragged([shut], [(240.0, 40.0), (200.0, 0.0)]) == ([shut], :shut)
+  circling = [(240.0, 40.0), (300.0, 180.0), (100.0, 180.0), (100.0, 0.0)]
+  expect dragged([shut], circling) == ([right_angle], :out_of_range)
+}
+
+test "the ice below a fork opens both its hinges, and the wedge opens only the first" {
+  forked = shut.toggled_fork()
+  ([both], _) = dragged([forked], [(250.0, 30.0), (300.0, 80.0)]) else panic("one cut")
+  expect (both.opening, both.get(:second_opening)) == (23, 22)
+  ([first], _) = dragged([forked], [(200.0, 50.0), (300.0, 80.0)]) else panic("one cut")
+  expect (first.opening, first.get(:second_opening)) == (45, 0)
+}
+
+test "a hinge slides its cut, and the handle at the mouth slants it" {
+  expect dragged([shut], [(203.0, 82.0), (253.0, 10.0)]).0 == [Cut { ..shut, position: 250 }]
+  expect dragged([shut], [(200.0, -16.0), (236.0, -16.0)]).0 == [Cut { ..shut, slant: 30 }]
+}
+
+test "a cut slides up to the next one, and no further" {
+  next = Cut { side: :right, position: 400 }
+  expect dragged([shut, next], [(200.0, 80.0), (700.0, 80.0)])
+    == ([Cut { ..shut, position: 380 }, next], :crowded)
+}
