@@ -33,7 +33,13 @@
   height: 100%;
 }
 
-/* map/screen.stet turns the map under the same condition. */
-@media (max-aspect-ratio: 4 / 5) {
-  .game { grid-template: 70svh auto / minmax(0, 1fr); height: auto; min-height: 100dvh; }
+/* The messages over the map let a drag through. */
+.overlay {
+  position: absolute;
+  inset: auto 1rem 1.25rem;
+  display: grid;
+  justify-items: center;
+  pointer-events: none;
 }
+
+.game.tall { grid-template: 70svh auto / minmax(0, 1fr); height: auto; min-height: 100dvh; }

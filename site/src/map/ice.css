@@ -1,4 +1,5 @@
 .ice-shadow { fill: #06142a; opacity: 0.45; translate: 4px 7px; }
+.section:not(.frozen) { cursor: grab; }
 .rim { fill: none; stroke: #5fb4dc; stroke-width: 1.6; stroke-linejoin: round; }
 .flow { fill: none; stroke: #7cc3e6; stroke-width: 1.3; stroke-linecap: round; opacity: 0.45; }
 .grit { fill: #7d8ba6; opacity: 0.55; }

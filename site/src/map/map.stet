@@ -1,12 +1,34 @@
 // The map that the game is played on.
 import ../game
+import ../rules/geometry { Point, point }
+import ./controls { Handles, Saw }
 import ./ice { Grounding, Ice }
 import ./screen
 import ./terrain { Pillars, Terrain }
 
 pub view ValleyMap() {
+  // The pointer that's dragging. A second finger is ignored.
+  var pointer: Int? = none
+
+  fn is_dragging(event: PointerEvent) -> Bool { game.drag is not none and @pointer == event.id }
+
+  fn press(event: PointerEvent) {
+    if event.button != 0 or (game.drag is not none and @pointer != event.id) { return }
+    @pointer = event.id
+    game.press(position_of(event), reach_of(event))
+  }
+
   <Terrain valley={game.valley}/>
-  <svg class="board" viewBox={screen.camera.view_box()} role="img" aria-label="Map of the valley">
+  <svg
+    class="board"
+    viewBox={screen.camera.view_box()}
+    role="img"
+    aria-label="Map of the valley"
+    on.pointerdown={press(event)}
+    on.pointermove={if is_dragging(event) { game.move(position_of(event)) }}
+    on.pointerup={if is_dragging(event) { game.release() }}
+    on.pointercancel={if is_dragging(event) { game.cancel_drag() }}
+  >
     <g transform={screen.camera.transform()}>
       <Ice glacier={game.glacier} pools={game.level.pools}/>
       <Grounding
@@ -15,6 +37,18 @@ pub view ValleyMap() {
         scrapes={game.verdict.contact.scrapes}
       />
       <Pillars valley={game.valley}/>
+      <Handles/>
+      <Saw/>
     </g>
   </svg>
+}
+
+fn position_of(event: PointerEvent) -> Point {
+  screen.camera.position_at(point(event.x, event.y), point(event.width, event.height))
+}
+
+// How near a handle a press has to be. A finger is less exact than a mouse.
+fn reach_of(event: PointerEvent) -> F64 {
+  pixels = if event.touch { 18.0 } else { 12.0 }
+  max(pixels / screen.camera.scale(point(event.width, event.height)), 11.0)
 }

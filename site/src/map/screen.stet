@@ -2,13 +2,11 @@
 import ../rules/geometry { Point }
 import ./camera { Camera }
 
-// The style sheet moves the panel below the map under the same condition.
-const tall_screen = "(max-aspect-ratio: 4 / 5)"
-
 pub var camera = suitable_camera()
 
 fn suitable_camera() -> Camera {
-  if Window.matches_media(tall_screen) { :tall } else { :wide }
+  (width, height) = Window.size()
+  if width < height { :tall } else { :wide }
 }
 
 task follow_window {

@@ -111,9 +111,12 @@ fn Swing.follow(edit self, edit glacier: Glacier, to: Point) -> Refusal? {
 
 fn rounded(number: F64) -> Int { number.round().to_int_clamped(-100_000, 100_000) }
 
+// A cut that hasn't been made yet, and where it would lie in the valley.
+pub data Plan { cut: Cut, line: Segment }
+
 // Returns the cut that a stroke would make in the first section that it meets. The cut carries on
 // to the far side, however far the stroke has got.
-pub fn cut_along(glacier: Glacier, stroke: Segment) -> Cut? {
+pub fn cut_along(glacier: Glacier, stroke: Segment) -> Plan? {
   if stroke.length() < shortest_stroke { return none }
   met = glacier.sections.filter_map(section => {
     inside = try stroke.clipped_to(edges(section.corners))
@@ -129,5 +132,6 @@ pub fn cut_along(glacier: Glacier, stroke: Segment) -> Cut? {
   mouth = from.x + drift * (side.y - from.y)
   lean = drift * (side.y - side.opposite().y)
   slant = if lean.abs() <= square_enough { 0 } else { rounded(lean).clamp(-most_slant, most_slant) }
-  Cut { side, position: try Position.of(rounded(mouth) - slant), slant }
+  cut = Cut { side, position: try Position.of(rounded(mouth) - slant), slant }
+  Plan { cut, line: Segment { from: pose.place(cut.mouth()), to: pose.place(cut.tip()) } }
 }

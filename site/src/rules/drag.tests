@@ -2,7 +2,7 @@ import ./geometry { point }
 import ./glacier { test_slab }
 
 fn stroke_cut(cuts: [Cut], x1: F64, y1: F64, x2: F64, y2: F64) -> Cut? {
-  cut_along(Glacier(test_slab(), cuts), Segment { from: point(x1, y1), to: point(x2, y2) })
+  cut_along(Glacier(test_slab(), cuts), Segment { from: point(x1, y1), to: point(x2, y2) })?.cut
 }
 
 test "a stroke cuts from the side that it comes from, along its own line" {

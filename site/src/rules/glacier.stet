@@ -101,6 +101,13 @@ pub fn Glacier.add(edit self, cut: Cut) -> Size {
   index
 }
 
+// Says why a cut couldn't be added, without adding it.
+pub fn Glacier.refusal_of(self, cut: Cut) -> Refusal? {
+  var trial = copy self
+  _ = trial.add(cut) catch refusal { return refusal }
+  none
+}
+
 // This can be refused too, since the ice below the cut swings shut, and may land on other ice.
 pub fn Glacier.remove(edit self, index: Size) {
   require index < @cuts.size

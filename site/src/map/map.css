@@ -1,0 +1,1 @@
+.board { cursor: crosshair; touch-action: none; }

@@ -1,0 +1,77 @@
+import test_tabs { css, open_blank_tab }
+import ../player { coaching, cut_first_valley, drag, open_game, placement, point_at, start_drag }
+
+with test_tabs
+
+const shut = "translate(545.00,290.00) rotate(0) translate(-415.00,-80.00)"
+
+test "a stroke cuts the ice, and a drag swings it round the hinge" {
+  tab = open_game()
+  expect coaching(tab).starts_with("Start outside the ice")
+  start_drag(tab, (545.0, 180.0), (545.0, 230.0))
+  expect tab.attribute(css(".planned path"), "d") == "M545.00,210.00 545.00,290.00"
+  tab.pointer_up()
+  expect placement(tab, 1) == shut and coaching(tab).starts_with("Now drag the ice")
+
+  // From the hinge, these points are 7.6 degrees above the slab's line and 21.8 below it.
+  drag(tab, (845.0, 250.0), (845.0, 410.0))
+  expect placement(tab, 1) == "translate(545.00,290.00) rotate(29) translate(-415.00,-80.00)"
+  expect tab.attribute(css(".scrapes"), "d") == ""
+}
+
+test "a hinge slides its cut along the slab" {
+  tab = open_game()
+  cut_first_valley(tab)
+  drag(tab, (545.0, 290.0), (500.0, 300.0))
+  expect placement(tab, 1) == "translate(500.00,290.00) rotate(0) translate(-370.00,-80.00)"
+}
+
+test "a cut beyond the allowance is refused, both before and after letting go" {
+  tab = open_game()
+  cut_first_valley(tab)
+  start_drag(tab, (700.0, 180.0), (700.0, 260.0))
+  expect tab.count(css(".planned.refused")) == 1
+  expect coaching(tab).starts_with("You have no cuts left.")
+  tab.pointer_up()
+  expect tab.count(css(".section")) == 2 and coaching(tab).starts_with("You have no cuts left.")
+}
+
+test "a stroke that's drawn back out of the ice makes no cut" {
+  tab = open_game()
+  start_drag(tab, (545.0, 150.0), (545.0, 260.0))
+  point_at(tab, 545.0, 190.0)
+  tab.pointer_up()
+  expect tab.count(css(".section")) == 1
+}
+
+test "pushing a crevasse past shut says why it won't go" {
+  tab = open_game()
+  cut_first_valley(tab)
+  start_drag(tab, (845.0, 250.0), (845.0, 100.0))
+  expect placement(tab, 1) == shut and coaching(tab).starts_with("A crevasse can only open.")
+}
+
+test "Escape puts the ice back, and the rest of that drag does nothing" {
+  tab = open_game()
+  cut_first_valley(tab)
+  start_drag(tab, (845.0, 250.0), (845.0, 410.0))
+  expect placement(tab, 1) != shut
+  tab.press("escape")
+  point_at(tab, 845.0, 450.0)
+  tab.pointer_up()
+  expect placement(tab, 1) == shut
+}
+
+test "on a phone the map is turned, and a finger cuts across it" {
+  tab = open_blank_tab()
+  tab.resize(400, 1000)
+  tab.add_touch_screen()
+  tab.visit("/")
+
+  // The slab now runs down the screen, and its left side is on the right.
+  tab.finger_down(css(".board"), 640.0, 530.0)
+  tab.finger_move(css(".board"), 540.0, 530.0)
+  tab.finger_up()
+  expect placement(tab, 1) == "translate(530.00,290.00) rotate(0) translate(-400.00,-80.00)"
+  expect not tab.overflows_horizontally(css("html"))
+}

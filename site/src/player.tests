@@ -1,0 +1,33 @@
+// What page tests do to the map, and read from it.
+import test_tabs { BrowserTab, css, open_blank_tab }
+
+// The map is drawn smaller than its own units here, and has room to spare above and below.
+pub fn open_game() -> BrowserTab {
+  tab = open_blank_tab()
+  tab.resize(1244, 800)
+  tab.visit("/")
+  tab
+}
+
+pub fn point_at(tab: BrowserTab, x: F64, y: F64) { tab.point_at(css(".board"), x, y) }
+
+pub fn start_drag(tab: BrowserTab, from: (F64, F64), to: (F64, F64)) {
+  point_at(tab, from.0, from.1)
+  tab.pointer_down()
+  point_at(tab, to.0, to.1)
+}
+
+pub fn drag(tab: BrowserTab, from: (F64, F64), to: (F64, F64)) {
+  start_drag(tab, from, to)
+  tab.pointer_up()
+}
+
+// In the first valley, this cuts from the left at 41.5 m, and leaves a hinge at (545, 290).
+pub fn cut_first_valley(tab: BrowserTab) { drag(tab, (545.0, 180.0), (545.0, 260.0)) }
+
+// How the section with this index is drawn.
+pub fn placement(tab: BrowserTab, index: Int) -> Text? {
+  tab.attribute(css(".section:has(#section-{index})"), "transform")
+}
+
+pub fn coaching(tab: BrowserTab) -> Text { tab.texts(css(".coach")).join("") }
