@@ -3,6 +3,7 @@ import ./coach { Coach }
 import ./game
 import ./map/map { ValleyMap }
 import ./map/screen
+import ./panel/panel { Panel }
 
 view Page() {
   <main
@@ -14,10 +15,6 @@ view Page() {
       <ValleyMap/>
       <div class="overlay"><Coach/></div>
     </div>
-    <aside>
-      <h1>"Bend the Glacier"</h1>
-      <h2>{game.level.name}</h2>
-      <p>{game.level.advice}</p>
-    </aside>
+    <Panel/>
   </main>
 }

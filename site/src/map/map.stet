@@ -2,6 +2,8 @@
 import ../game
 import ../rules/geometry { Point, point }
 import ./controls { Handles, Saw }
+import ./gaps { GapLabels, Gaps }
+import ./hiker { Hiker }
 import ./ice { Grounding, Ice }
 import ./screen
 import ./terrain { Pillars, Terrain }
@@ -30,6 +32,7 @@ pub view ValleyMap() {
     on.pointercancel={if is_dragging(event) { game.cancel_drag() }}
   >
     <g transform={screen.camera.transform()}>
+      <Gaps/>
       <Ice glacier={game.glacier} pools={game.level.pools}/>
       <Grounding
         glacier={game.glacier}
@@ -38,6 +41,8 @@ pub view ValleyMap() {
       />
       <Pillars valley={game.valley}/>
       <Handles/>
+      <Hiker/>
+      <GapLabels/>
       <Saw/>
     </g>
   </svg>

@@ -74,3 +74,22 @@ pub fn Segment.clipped_to(self, sides: [Segment]) -> Segment? {
   if enters > leaves { return none }
   Segment { from: @at(enters), to: @at(leaves) }
 }
+
+// The length of the path that goes through these points.
+pub fn length_along(path: [Point]) -> F64 {
+  var total = 0.0
+  for i in 1..path.size { total += distance(path[i - 1], path[i]) }
+  total
+}
+
+// Returns the point that's this far along a path, or its end if it's shorter than that.
+pub fn point_along(path: [Point], length: F64) -> Point {
+  var left = length
+  for i in 1..path.size {
+    leg = Segment { from: path[i - 1], to: path[i] }
+    if left < leg.length() { return leg.at(left / leg.length()) }
+    left -= leg.length()
+  }
+
+  path[path.size - 1]
+}

@@ -43,3 +43,9 @@ test "clipping keeps the part of a segment that's inside" {
 expect segment(0.0, 0.0, 10.0, 0.0).distance_to(point(5.0, 3.0)) == 3.0
 expect segment(0.0, 0.0, 10.0, 0.0).distance_to(point(13.0, 4.0)) == 5.0
 expect segment(1.0, 1.0, 1.0, 1.0).distance_to(point(4.0, 5.0)) == 5.0
+
+test "a path is followed round its corners, and no further than its end" {
+  path = [point(0.0, 0.0), point(4.0, 0.0), point(4.0, 0.0), point(4.0, 8.0)]
+  expect length_along(path) == 12.0
+  expect point_along(path, 6.0) == point(4.0, 2.0) and point_along(path, 99.0) == point(4.0, 8.0)
+}

@@ -43,6 +43,8 @@ pub fn Hike.steps(self) -> List<Step> {
   steps
 }
 
+pub fn Hike.blockers(self) -> List<Step> { @steps().filter(step => step.is_too_wide()) }
+
 // The part of the route that the hiker can walk, which ends at the first gap that's too wide.
 pub fn Hike.trail(self) -> List<Point> {
   var trail = List<Point>()

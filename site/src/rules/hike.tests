@@ -47,7 +47,7 @@ test "every gap that's too wide is found, and the trail ends at the first" {
     Cut { side: :left, position: 800, opening: 45 },
   ])
 
-  expect hike.steps().filter(step => step.is_too_wide()).map(step => step.crevasse) == [1, 3]
+  expect hike.blockers().map(step => step.crevasse) == [1, 3]
   brink = hike.stops[hike.trail().size - 1]
   expect brink.section == 1 and distance(brink.spot, point(400.0, 14.0)) < 1e-9
 }

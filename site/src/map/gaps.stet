@@ -1,0 +1,40 @@
+// The open crevasses, and the ones among them that stop the hiker.
+import ../game
+import ../rules/crevasse { crevasses }
+import ../rules/geometry { Point }
+import ../units
+import ./paths
+import ./screen { Upright }
+
+live all_crevasses = crevasses(game.glacier)
+live too_wide = game.verdict.hike.blockers()
+
+pub view Gaps() {
+  for index, crevasse in @all_crevasses key index {
+    <polygon
+      class="gap"
+      class.blocking={@too_wide.any(step => step.crevasse == index)}
+      points={paths.points(crevasse.gap(game.glacier))}
+    />
+  }
+}
+
+// A cut gets one label, even if both of a fork's branches are too wide.
+pub view GapLabels() {
+  for cut in 0..game.glacier.cuts.size {
+    steps = @too_wide.filter(step => @all_crevasses[step.crevasse].cut == cut)
+    widest = steps.max_by(step => step.leap.length()) else continue
+    <path class="leap" d={paths.lines(steps.map(step => step.leap))}/>
+    <Upright at={beyond_mouth(cut)} class="gap-label">
+      <rect x="-42" y="-15" width="84" height="30" rx="15"/>
+      <text y="7">{units.gap_width(widest.leap.length())}</text>
+    </Upright>
+  }
+}
+
+fn beyond_mouth(index: Size) -> Point {
+  cut = game.glacier.cuts[index]
+  (upper, lower) = (game.glacier.pose_above(index), game.glacier.pose_above(index + 1))
+  mouth = upper.place(cut.mouth()).mix(lower.place(cut.mouth()), 0.5)
+  mouth + (mouth - upper.place(cut.tip())).normalize_or_zero() * 52.0
+}

@@ -1,0 +1,39 @@
+import test_tabs { BrowserTab, css, wait }
+import ../player { coaching, cut_first_valley, drag, open_game }
+
+with test_tabs
+
+fn goals(tab: BrowserTab) -> List<Text> { tab.texts(css(".tally")) + tab.texts(css(".goals li")) }
+
+test "the goals follow the ice, and the hiker walks once it fits" {
+  tab = open_game()
+  expect goals(tab) == ["0 of 1 cut", "1 section is on rock", "The hiker can walk to the flag"]
+  cut_first_valley(tab)
+  wait(1s)
+  expect tab.attribute(css(".hiker"), "transform") == "translate(166.00 250.00) rotate(0)"
+
+  // She crosses 1.4 m from the hinge, where the gap is 2 × 1.4 × sin 14.5° = 0.701 m.
+  drag(tab, (845.0, 250.0), (845.0, 410.0))
+  expect goals(tab)
+    == ["1 of 1 cut", "The ice fits between the walls", "Her widest step is 0.71 m of 1.00 m"]
+  expect tab.count(css(".arrived")) == 0 and tab.count(css(".blocking")) == 0
+
+  // The flag's foothold is (469, -40) from the hinge, which 29° turns to (429.59, 192.39).
+  wait(4s)
+  expect tab.attribute(css(".arrived"), "transform") == "translate(974.59 482.39) rotate(0)"
+  expect tab.attribute(css(".trail"), "points")
+    == "166.00,250.00 545.00,276.00 551.79,277.76 974.59,482.39"
+}
+
+test "a gap that's too wide is lit up and measured, and the trail ends there" {
+  tab = open_game()
+  cut_first_valley(tab)
+
+  // This is 60°, so the gap is as wide as it's far from the hinge.
+  drag(tab, (845.0, 250.0), (745.0, 550.0))
+  expect goals(tab)[1..] == ["1 section is on rock", "1 gap is too wide to step across"]
+  expect tab.texts(css(".gap-label")) == ["1.40 m"]
+  expect tab.attribute(css(".blocking"), "points")
+    == "545.00,210.00 545.00,290.00 545.00,290.00 614.28,250.00"
+  expect tab.attribute(css(".trail"), "points") == "166.00,250.00 545.00,276.00"
+}

@@ -1,0 +1,14 @@
+aside {
+  display: flex;
+  flex-direction: column;
+  gap: 1.1rem;
+  padding: 1.1rem 1.25rem;
+  overflow-y: auto;
+  border-left: 1px solid #ffffff1c;
+}
+
+h1, h2, p { margin: 0; }
+h1 { color: #bfe8fb; font-size: 1.2rem; font-style: italic; font-weight: 500; }
+h2 { font-family: var(--font-heading); font-size: 1.7rem; line-height: 1.15; }
+.level { display: grid; gap: 0.35rem; }
+.level p { color: #b9c3dc; }
