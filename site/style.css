@@ -9,6 +9,7 @@
   --gap-alarm: #ffc233;
   --trail: #e8590c;
   --good: #5fe3b0;
+  --chosen: #7a52f4;
   background: var(--night);
 }
 

@@ -1,5 +1,6 @@
 // The level that's being played, and the player's moves.
-import ./rules/cut { Cut }
+import extra/undo { History }
+import ./rules/cut { Cut, Knob }
 import ./rules/drag { Drag, Plan, cut_along }
 import ./rules/geometry { Point }
 import ./rules/glacier { Glacier, Refusal }
@@ -13,7 +14,16 @@ pub var glacier = Glacier.uncut(levels[0].slab)
 var settled = Glacier.uncut(levels[0].slab)
 
 pub var drag: Drag? = none
-pub var selected: Size? = none
+pub var history = History<Glacier>.new()
+
+// Whenever there are cuts, one is selected, even if the one that was chosen has since gone.
+var chosen: Size = 0
+
+pub live selected: Size? = if @glacier.cuts.is_empty() {
+  none
+} else {
+  min(@chosen, @glacier.cuts.size - 1)
+}
 
 // Why the latest move was refused, or stopped short.
 pub var refusal: Refusal? = none
@@ -34,19 +44,24 @@ pub live planned_refusal: Refusal? = if @planned is some(plan) {
   none
 }
 
-tested claim if @selected is some(index) { index < @glacier.cuts.size }
-
-// Finishes whatever move is under way. Every other move begins with this.
+// Finishes whatever move is under way, as one step for Undo. Every other move begins with this, so
+// a drag never outlives the cut that it holds.
 pub fn settle() {
   @drag = none
-  @refusal = none
+  if @glacier.cuts == @settled.cuts { return }
+  @history.record(@settled)
   @settled = @glacier
 }
 
-pub fn press(at: Point, reach: F64) {
+fn begin_move() {
   settle()
+  @refusal = none
+}
+
+pub fn press(at: Point, reach: F64) {
+  begin_move()
   begun = Drag.begin(@glacier, @selected, at, reach)
-  @selected = begun.cut()
+  @chosen = begun.cut() else @chosen
   @drag = begun
 }
 
@@ -55,20 +70,69 @@ pub fn move(to: Point) {
 }
 
 pub fn release() {
-  if @planned is some(plan) { add_cut(plan.cut) } else { settle() }
+  if @planned is some(plan) { add_cut(plan.cut) } else { begin_move() }
 }
 
 pub fn cancel_drag() {
-  @glacier = @settled
-  settle()
+  if @drag is not none { @glacier = @settled }
+  begin_move()
+}
+
+pub fn select(index: Size) {
+  begin_move()
+  @chosen = index
 }
 
 fn add_cut(cut: Cut) {
-  settle()
-  @selected = @glacier.add(cut) catch refusal {
+  begin_move()
+  @chosen = @glacier.add(cut) catch refusal {
     @refusal = refusal
     return
   }
 
   settle()
+}
+
+pub fn add_spare_cut() { add_cut(@glacier.spare_cut()) }
+
+// A slider calls this as it moves, and `settle` when it's let go.
+pub fn adjust(knob: Knob, value: Int) {
+  if @drag is not none { settle() }
+  index = @selected else return
+  @refusal = @glacier.adjust(index, knob, value)
+}
+
+pub type Change = toggle_fork | switch_sides | heal
+
+pub fn change_selected(change: Change) {
+  begin_move()
+  index = @selected else return
+  cut = @glacier.cuts[index]
+  match change {
+    :toggle_fork => @glacier.replace(index, cut.toggled_fork())
+    :switch_sides => @glacier.replace(index, Cut { ..cut, side: cut.side.opposite() })
+    :heal => @glacier.remove(index)
+  } catch refusal {
+    @refusal = refusal
+  }
+
+  settle()
+}
+
+pub fn start_over() {
+  begin_move()
+  @glacier = Glacier.uncut(@level.slab)
+  settle()
+}
+
+pub fn undo() {
+  begin_move()
+  @history.undo(edit @settled)
+  @glacier = @settled
+}
+
+pub fn redo() {
+  begin_move()
+  @history.redo(edit @settled)
+  @glacier = @settled
 }

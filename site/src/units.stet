@@ -7,3 +7,5 @@ pub fn gap_width(decimeters: F64) -> Text {
 }
 
 expect gap_width(10.0) == "1.00 m" and gap_width(10.001) == "1.01 m" and gap_width(0.0) == "0.00 m"
+
+pub fn meters(decimeters: Int) -> Text { "{(F64(decimeters) / 10.0).to_fixed(1)} m" }

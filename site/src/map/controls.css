@@ -1,10 +1,10 @@
 .handle { cursor: ew-resize; }
 .hinge { fill: #eaf8ff; stroke: #1d5f8a; stroke-width: 2.5; }
 .pin { fill: #1d5f8a; }
-.diamond { fill: #8a63ff; stroke: white; stroke-width: 2.5; stroke-linejoin: round; }
-.selected .hinge { fill: #8a63ff; stroke: white; }
+.diamond { fill: var(--chosen); stroke: white; stroke-width: 2.5; stroke-linejoin: round; }
+.selected .hinge { fill: var(--chosen); stroke: white; }
 .selected .pin { fill: white; }
 
 .stroke { stroke: white; stroke-width: 2.5; stroke-dasharray: 1 7; stroke-linecap: round; }
-.planned { fill: white; stroke: #7444ff; stroke-width: 4; stroke-linecap: round; }
+.planned { fill: white; stroke: var(--chosen); stroke-width: 4; stroke-linecap: round; }
 .refused { stroke: #3a3f55; stroke-dasharray: 3 8; }

@@ -1,6 +1,8 @@
 // The panel beside the map.
 import ../game
+import ./editor { CutEditor }
 import ./goals { Goals }
+import ./toolbar { Toolbar }
 
 pub view Panel() {
   <aside>
@@ -10,5 +12,7 @@ pub view Panel() {
       <p>{game.level.advice}</p>
     </section>
     <Goals/>
+    <CutEditor/>
+    <Toolbar/>
   </aside>
 }

@@ -101,6 +101,12 @@ pub fn Glacier.add(edit self, cut: Cut) -> Size {
   index
 }
 
+// Proposes a square cut halfway between the last cut and the snout, for a player with no pointer.
+pub fn Glacier.spare_cut(self) -> Cut {
+  last = @cuts.last().map(cut => max(cut.span_on(:left).1, cut.span_on(:right).1)) else head_room
+  Cut { side: :left, position: (last + @slab.length - snout_room) / 2 }
+}
+
 // Says why a cut couldn't be added, without adding it.
 pub fn Glacier.refusal_of(self, cut: Cut) -> Refusal? {
   var trial = copy self

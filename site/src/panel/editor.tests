@@ -1,0 +1,87 @@
+import test_tabs { BrowserTab, css }
+import ../player { coaching, cut_first_valley, open_game, placement, point_at, start_drag }
+
+with test_tabs
+
+fn readings(tab: BrowserTab) -> List<Text> { tab.texts(css(".reading")) }
+
+test "a cut can be made and shaped without a pointer" {
+  tab = open_game()
+  tab.click("Add a cut")
+  expect readings(tab) == ["0°", "46.0 m", "square"] and tab.is_disabled("Add a cut")
+  tab.type("Position", "415")
+  tab.type("Opening", "29")
+  tab.type("Slant", "-80")
+  expect readings(tab) == ["29°", "41.5 m", "-45°"]
+  expect placement(tab, 1) == "translate(545.00,290.00) rotate(29) translate(-415.00,-80.00)"
+  tab.click("Other side")
+  expect placement(tab, 1) == "translate(545.00,210.00) rotate(-29) translate(-415.00,0.00)"
+  tab.click("Heal")
+  expect tab.is_visible("The slab is whole.") and tab.is_enabled("Add a cut")
+}
+
+test "a slider that's pushed too far comes back to where the cut stopped" {
+  tab = open_game()
+  tab.click("Add a cut")
+  tab.type("Slant", "60")
+  for _ in 0..2 {
+    tab.type("Position", "850")
+    expect tab.value("Position") == "790"
+      and coaching(tab) == "That's too near the end of the slab."
+  }
+}
+
+test "each move is one step to undo, and so is starting over" {
+  tab = open_game()
+  expect tab.is_disabled("Undo") and tab.is_disabled("Start over")
+  tab.click("Add a cut")
+  tab.type("Opening", "20")
+  tab.click("Start over")
+  tab.click("Undo")
+  expect readings(tab)[0] == "20°"
+  tab.click("Undo")
+  tab.click("Undo")
+  expect tab.is_visible("The slab is whole.") and tab.is_disabled("Undo")
+  tab.click("Redo")
+  expect readings(tab)[0] == "0°"
+  tab.type("Opening", "5")
+  expect tab.is_disabled("Redo")
+}
+
+test "a slider's whole drag is one step" {
+  tab = open_game()
+  tab.click("Add a cut")
+  tab.point_at("Opening", 8.0, 12.0)
+  tab.pointer_down()
+  for x in [40.0, 80.0, 200.0] { tab.point_at("Opening", x, 12.0) }
+  tab.pointer_up()
+  expect readings(tab)[0] == "90°"
+  tab.click("Undo")
+  expect readings(tab)[0] == "0°"
+}
+
+test "the keys obey the allowance too" {
+  tab = open_game()
+  tab.press("c")
+  tab.press("c")
+  expect coaching(tab).starts_with("You have no cuts left.")
+  tab.press("f")
+  expect coaching(tab) == "You have no forks left." and tab.count(css(".section")) == 2
+  tab.press("backspace")
+  tab.press("backspace")
+  expect tab.count(css(".section")) == 1
+  tab.press("control+z")
+  expect tab.count(css(".section")) == 2
+}
+
+test "healing a cut in the middle of a swing ends the drag" {
+  tab = open_game()
+  cut_first_valley(tab)
+  start_drag(tab, (845.0, 250.0), (845.0, 410.0))
+  tab.press("backspace")
+  point_at(tab, 845.0, 450.0)
+  tab.pointer_up()
+  expect tab.count(css(".section")) == 1
+  tab.click("Undo")
+  expect readings(tab)[0] == "29°"
+}

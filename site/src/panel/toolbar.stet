@@ -1,0 +1,29 @@
+// The buttons that take moves back.
+import icons { Icon }
+import ../game
+
+pub view Toolbar() {
+  <div class="toolbar">
+    <button
+      class="ghost icon"
+      aria-label="Undo"
+      data-tip="Undo"
+      disabled={not game.history.can_undo()}
+      on.click={game.undo()}
+    >
+      <Icon name={icons.undo_2}/>
+    </button>
+    <button
+      class="ghost icon"
+      aria-label="Redo"
+      data-tip="Redo"
+      disabled={not game.history.can_redo()}
+      on.click={game.redo()}
+    >
+      <Icon name={icons.redo_2}/>
+    </button>
+    <button class="ghost" disabled={game.glacier.cuts.is_empty()} on.click={game.start_over()}>
+      <Icon name={icons.rotate_ccw}/>"Start over"
+    </button>
+  </div>
+}
