@@ -1,6 +1,8 @@
 // The line over the map, which says what to try next, or why something didn't work.
+import icons { Icon }
 import ./game
 import ./rules/glacier { Refusal }
+import ./rules/levels { levels }
 
 table explain(refusal: Refusal) -> Str {
   :out_of_cuts  => "You have no cuts left. Slide one of yours by its hinge, or heal it."
@@ -38,7 +40,37 @@ fn suggest() -> Str {
 }
 
 pub view Coach() {
-  <p class="coach" class.problem={@problem is not none} role="status">
-    if @problem is some(refusal) { {explain(refusal)} } else { {@suggestion} }
-  </p>
+  live is_won = game.verdict.is_solved() and game.drag is none
+
+  <div class="coach" class.problem={@problem is not none} class.won={@is_won} role="status">
+    if @problem is some(refusal) {
+      {explain(refusal)}
+    } else if @is_won {
+      <Victory/>
+    } else {
+      {@suggestion}
+    }
+  </div>
 }
+
+view Victory() {
+  live cuts = game.glacier.cuts.size
+
+  <div class="victory">
+    <Icon name={if @cuts <= game.level.par() { icons.star } else { icons.check }}/>
+    <strong>{praise(@cuts, game.level.par())}</strong>
+    if game.number < levels.size {
+      <button class="primary" on.click={game.open_level(game.number + 1)}>
+        "Next valley" <Icon name={icons.arrow_right}/>
+      </button>
+    }
+  </div>
+}
+
+fn praise(cuts: Int, par: Int) -> Text {
+  count = cuts.with_noun("cut", "cuts")
+  if cuts > par { return "Solved in {count}. Par is {par}" }
+  "Solved {if cuts < par { "under" } else { "on" }} par, in {count}"
+}
+
+expect praise(3, 4) == "Solved under par, in 3 cuts"

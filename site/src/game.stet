@@ -1,4 +1,5 @@
 // The level that's being played, and the player's moves.
+import storage
 import extra/undo { History }
 import ./rules/cut { Cut, Knob }
 import ./rules/drag { Drag, Plan, cut_along }
@@ -6,12 +7,19 @@ import ./rules/geometry { Point }
 import ./rules/glacier { Glacier, Refusal }
 import ./rules/level { judge }
 import ./rules/levels { levels }
+import ./rules/progress { Number, Progress }
 
-pub var level = levels[0]
-pub var glacier = Glacier.uncut(levels[0].slab)
+live saved = storage.slot("progress", Progress {})
+pub live progress = @saved.value
+
+// Another tab may open another level, and this one stays where it is.
+pub var number: Number = min(@progress.current, levels.size)
+pub live level = levels[@number - 1]
+
+pub var glacier = @progress.resume(@number, @level)
 
 // The glacier as the last finished move left it. A drag that's called off goes back to this.
-var settled = Glacier.uncut(levels[0].slab)
+var settled = @glacier
 
 pub var drag: Drag? = none
 pub var history = History<Glacier>.new()
@@ -51,6 +59,21 @@ pub fn settle() {
   if @glacier.cuts == @settled.cuts { return }
   @history.record(@settled)
   @settled = @glacier
+  save()
+}
+
+fn save() {
+  (level_number, cuts, is_solved) = (@number, copy @glacier.cuts, @verdict.is_solved())
+  @saved.change(it => it.record(level_number, cuts, is_solved))
+}
+
+pub fn open_level(next: Number) {
+  begin_move()
+  @number = next
+  @glacier = @progress.resume(next, @level)
+  @settled = @glacier
+  @history.clear()
+  @saved.change(it => it.current = next)
 }
 
 fn begin_move() {
@@ -129,10 +152,12 @@ pub fn undo() {
   begin_move()
   @history.undo(edit @settled)
   @glacier = @settled
+  save()
 }
 
 pub fn redo() {
   begin_move()
   @history.redo(edit @settled)
   @glacier = @settled
+  save()
 }

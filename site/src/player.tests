@@ -1,5 +1,6 @@
 // What page tests do to the map, and read from it.
 import test_tabs { BrowserTab, css, open_blank_tab }
+import ./rules/cut { Cut }
 
 // The map is drawn smaller than its own units here, and has room to spare above and below.
 pub fn open_game() -> BrowserTab {
@@ -31,3 +32,27 @@ pub fn placement(tab: BrowserTab, index: Int) -> Text? {
 }
 
 pub fn coaching(tab: BrowserTab) -> Text { tab.texts(css(".coach")).join("") }
+
+pub fn go_to(tab: BrowserTab, valley: Str) {
+  tab.click("Valleys")
+  tab.click(valley)
+}
+
+// Makes a cut with the panel's buttons and sliders, below all the others.
+pub fn make_cut(tab: BrowserTab, cut: Cut) {
+  tab.click("Add a cut")
+  if cut.side == :right { tab.click("Other side") }
+  if cut.fork is some(fork) {
+    tab.click("Fork")
+    tab.type("Wedge", "{fork.spread}")
+    tab.type("2nd opening", "{fork.opening}")
+  }
+
+  tab.type("Position", "{cut.position}")
+  tab.type("Slant", "{cut.slant}")
+  tab.type("Opening", "{cut.opening}")
+}
+
+pub fn play_solution(tab: BrowserTab, cuts: [Cut]) {
+  for cut in cuts { make_cut(tab, cut) }
+}

@@ -9,14 +9,10 @@ import ./paths
 
 pub view Ice(glacier: Glacier, pools: [Pool]) {
   <Textures/>
-  <path class="ice-shadow" d={silhouette(glacier)}/>
+  <path class="ice-shadow" d={paths.silhouette(glacier)}/>
   for index, section in glacier.sections key index {
     <Piece index={index} section={section} length={glacier.slab.length} pools={pools}/>
   }
-}
-
-fn silhouette(glacier: Glacier) -> Text {
-  glacier.sections.map(section => paths.polygon(section.corners)).join("")
 }
 
 // Each section shows its own part of one picture of the whole slab.
@@ -79,6 +75,6 @@ pub view Grounding(glacier: Glacier, valley: Valley, scrapes: [Segment]) {
       <rect class="hatch-line" width="3" height="11"/>
     </pattern>
   </defs>
-  <path class="aground" d={silhouette(glacier)} clip-path="url(#rock)" fill="url(#hatch)"/>
+  <path class="aground" d={paths.silhouette(glacier)} clip-path="url(#rock)" fill="url(#hatch)"/>
   <path class="scrapes" d={paths.lines(scrapes)}/>
 }

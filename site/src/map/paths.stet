@@ -1,5 +1,6 @@
 // Shapes, written as SVG's attributes want them.
 import ../rules/geometry { Point, Segment }
+import ../rules/glacier { Glacier }
 import ../rules/pose { Pose }
 import ../rules/valley { Valley }
 
@@ -11,6 +12,10 @@ pub fn polygon(corners: [Point]) -> Text { "M{points(corners)}Z" }
 
 pub fn lines(segments: [Segment]) -> Text {
   segments.map(segment => "M{pair(segment.from)} {pair(segment.to)}").join("")
+}
+
+pub fn silhouette(glacier: Glacier) -> Text {
+  glacier.sections.map(section => polygon(section.corners)).join("")
 }
 
 // All that isn't the valley's floor, when it's filled by the even-odd rule.

@@ -1,13 +1,23 @@
 // The panel beside the map.
+import icons { Icon }
+import ../atlas { Atlas }
 import ../game
 import ./editor { CutEditor }
 import ./goals { Goals }
 import ./toolbar { Toolbar }
 
 pub view Panel() {
+  var shows_atlas = false
+
   <aside>
-    <h1>"Bend the Glacier"</h1>
+    <header>
+      <h1>"Bend the Glacier"</h1>
+      <button class="ghost small" on.click={@shows_atlas = true}>
+        <Icon name={icons.map}/>"Valleys"
+      </button>
+    </header>
     <section class="level">
+      <small>"Valley {game.number} · Par {game.level.par()}"</small>
       <h2>{game.level.name}</h2>
       <p>{game.level.advice}</p>
     </section>
@@ -15,4 +25,5 @@ pub view Panel() {
     <CutEditor/>
     <Toolbar/>
   </aside>
+  if @shows_atlas { <Atlas on.close={@shows_atlas = false}/> }
 }

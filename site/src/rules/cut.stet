@@ -1,5 +1,6 @@
 // A cut, described on the slab as it lies straight: x runs from the head to the snout, and y runs
 // from the left side to the right.
+import json { Json }
 import ./geometry { Point, Segment, point }
 
 pub const slab_width = 80.0
@@ -44,6 +45,10 @@ pub data Cut {
 // A forked cut has a hinge `spread` before its position and another as far after it, with a wedge
 // between them. The cut's own opening is the first hinge's, and this is the second's.
 pub data Fork { spread: Spread, opening: Opening = 0 }
+
+pub Side is Json
+pub Cut is Json
+pub Fork is Json
 
 pub fn Cut.is_forked(self) -> Bool { @fork is not none }
 

@@ -1,0 +1,58 @@
+// The dialog that shows every valley, and how the player has done in it.
+import icons { Icon }
+import widgets/dialog
+import ./game
+import ./map/paths
+import ./rules/glacier { Glacier }
+import ./rules/level { Level, map_height, map_width }
+import ./rules/levels { levels }
+import ./rules/progress { Number }
+
+pub view Atlas(on.close) {
+  <dialog.Dialog class="atlas" aria-label="Valleys" on.close={on.close()}>
+    <header>
+      <h2>"Valleys"</h2>
+      <button class="ghost icon" aria-label="Close" on.click={on.close()}>
+        <Icon name={icons.x}/>
+      </button>
+    </header>
+    <ol>
+      for number in 1..=levels.size {
+        <li>
+          <Tile
+            number={number}
+            on.click={
+              game.open_level(number)
+              on.close()
+            }
+          />
+        </li>
+      }
+    </ol>
+  </dialog.Dialog>
+}
+
+view Tile(number: Number, ...button) {
+  live level = levels[number - 1]
+  live best = game.progress.best(number)
+
+  <button class="plain tile" aria-label={@level.name} aria-current={number == game.number} ...>
+    <Thumbnail level={@level} glacier={game.progress.resume(number, @level)}/>
+    <strong>"{number}. {@level.name}"</strong>
+    if @best is some(cuts) {
+      <small class="score solved" class.par={cuts <= @level.par()}>
+        <Icon name={if cuts <= @level.par() { icons.star } else { icons.check }}/>
+        "{cuts.with_noun("cut", "cuts")}, par {@level.par()}"
+      </small>
+    } else {
+      <small class="score">"Par {@level.par()}"</small>
+    }
+  </button>
+}
+
+view Thumbnail(level: Level, glacier: Glacier) {
+  <svg class="thumbnail" viewBox="0 0 {map_width} {map_height}" aria-hidden="true">
+    <path class="floor" d={paths.polygon(level.valley().floor)}/>
+    <path class="ice" d={paths.silhouette(glacier)}/>
+  </svg>
+}

@@ -1,0 +1,85 @@
+import test_tabs { BrowserTab, css }
+import ./player {
+  coaching, cut_first_valley, go_to, make_cut, open_game, play_solution, start_drag,
+}
+import ./rules/cut { Cut }
+import ./rules/levels { levels }
+
+with test_tabs
+
+fn praise(tab: BrowserTab) -> List<Text> { tab.texts(css(".victory strong")) }
+
+test "every valley can be solved from the panel, one after another" {
+  set_time_limit(120s)
+  tab = open_game()
+  for level in levels {
+    expect tab.texts(css("h2")) == [level.name] and praise(tab).is_empty()
+    play_solution(tab, level.solution)
+    expect praise(tab) == ["Solved on par, in {level.par().with_noun("cut", "cuts")}"]
+    if level.name != "The Long Way Down" { tab.click("Next valley") }
+  }
+}
+
+test "a spare cut is over par, and the best score stays when the ice is started over" {
+  tab = open_game()
+  go_to(tab, "Meltwater")
+  play_solution(tab, levels[5].solution + [Cut { side: :left, position: 800 }])
+  expect praise(tab) == ["Solved in 3 cuts. Par is 2"]
+  tab.click("Heal")
+  tab.click("Start over")
+  tab.click("Valleys")
+  expect tab.texts(css(".score"))[4..7] == ["Par 1", "2 cuts, par 2", "Par 3"]
+}
+
+test "ice that fits isn't a solution while the hiker is blocked" {
+  tab = open_game()
+  go_to(tab, "Mind the Gap")
+  make_cut(tab, Cut { side: :right, position: 459, opening: 64 })
+  expect coaching(tab) == "The ice fits, but the hiker can't step across a yellow gap."
+  expect praise(tab).is_empty() and tab.texts(css(".gap-label")) == ["1.49 m"]
+}
+
+test "swinging through the answer doesn't count, unless the ice is left there" {
+  tab = open_game()
+  cut_first_valley(tab)
+  start_drag(tab, (845.0, 250.0), (845.0, 410.0))
+  expect praise(tab).is_empty()
+  tab.press("escape")
+  tab.pointer_up()
+  tab.click("Valleys")
+  expect tab.texts(css(".score"))[0] == "Par 1"
+}
+
+test "each valley is as it was left, after a visit to another or a reload" {
+  tab = open_game()
+  make_cut(tab, Cut { side: :left, position: 300, opening: 12 })
+  go_to(tab, "The Dogleg")
+  expect tab.is_visible("The slab is whole.") and tab.is_disabled("Undo")
+  make_cut(tab, Cut { side: :left, position: 250, opening: 7 })
+  tab.click("Undo")
+  tab.reload()
+  expect tab.is_visible("The Dogleg") and tab.texts(css(".reading")) == ["0°", "25.0 m", "square"]
+  go_to(tab, "First Crack")
+  expect tab.texts(css(".reading")) == ["12°", "30.0 m", "square"]
+}
+
+test "saved cuts that break a rule are dropped" {
+  tab = open_game()
+  one = `{"side": "left", "position": 200}`
+  tab.store(:local, "progress", `{"attempts": [[1, {"cuts": [` + one + "]}]]}")
+  tab.reload()
+  expect tab.count(css(".section")) == 2
+  two = one + `, {"side": "left", "position": 400}`
+  tab.store(:local, "progress", `{"attempts": [[1, {"cuts": [` + two + "]}]]}")
+  tab.reload()
+  expect tab.count(css(".section")) == 1
+}
+
+test "two tabs keep each other's scores" {
+  (first, second) = (open_game(), open_game())
+  go_to(second, "The Dogleg")
+  play_solution(first, levels[0].solution)
+  play_solution(second, levels[1].solution)
+  first.click("Valleys")
+  expect first.texts(css(".solved")) == ["1 cut, par 1", "2 cuts, par 2"]
+}
