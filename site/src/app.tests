@@ -10,3 +10,12 @@ test "the first valley has one straight slab, which runs onto the rock" {
     == "translate(130.00,250.00) rotate(0) translate(0.00,-40.00)"
   expect tab.attribute(css(".scrapes"), "d") != ""
 }
+
+test "the help opens and closes, and its keys don't reach the ice behind it" {
+  tab = open_tab("/")
+  tab.click("How to play")
+  expect tab.count(css("dialog figure")) == 3
+  tab.press("c")
+  tab.press("escape")
+  expect tab.count(css("dialog")) == 0 and tab.count(css(".section")) == 1
+}

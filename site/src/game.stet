@@ -36,6 +36,9 @@ pub live selected: Size? = if @glacier.cuts.is_empty() {
 // Why the latest move was refused, or stopped short.
 pub var refusal: Refusal? = none
 
+// How many of the solution's cuts are outlined on the map.
+pub var hints: Size = 0
+
 pub live valley = @level.valley()
 pub live verdict = judge(@glacier, @valley, @level.pools)
 
@@ -73,6 +76,7 @@ pub fn open_level(next: Number) {
   @glacier = @progress.resume(next, @level)
   @settled = @glacier
   @history.clear()
+  @hints = 0
   @saved.change(it => it.current = next)
 }
 
@@ -161,3 +165,6 @@ pub fn redo() {
   @glacier = @settled
   save()
 }
+
+// After the last hint, this hides them all.
+pub fn next_hint() { @hints = (@hints + 1) % (@level.par() + 1) }

@@ -2,7 +2,7 @@
 import widgets/shortcuts { Command, Listener }
 import ./game
 
-pub type Shortcut = add | fork | switch_sides | heal | undo | redo | cancel
+pub type Shortcut = add | fork | switch_sides | heal | undo | redo | hint | cancel
 
 pub const commands: List<Command<Shortcut>> = [
   Command { id: :add, label: "Add a cut", keys: "c" },
@@ -11,6 +11,7 @@ pub const commands: List<Command<Shortcut>> = [
   Command { id: :heal, label: "Heal the cut", keys: "backspace" },
   Command { id: :undo, label: "Undo", keys: "mod+z" },
   Command { id: :redo, label: "Redo", keys: "mod+shift+z" },
+  Command { id: :hint, label: "Show a hint", keys: "h" },
   Command { id: :cancel, label: "Call off a drag", keys: "escape" },
 ]
 
@@ -25,6 +26,7 @@ pub fn press(event: KeyEvent) {
     :heal => game.change_selected(:heal)
     :undo => game.undo()
     :redo => game.redo()
+    :hint => game.next_hint()
     :cancel => game.cancel_drag()
   }
 }

@@ -4,6 +4,7 @@ import ../rules/geometry { Point, point }
 import ./controls { Handles, Saw }
 import ./gaps { GapLabels, Gaps }
 import ./hiker { Hiker }
+import ./hints { Hints, Lesson }
 import ./ice { Grounding, Ice }
 import ./screen
 import ./terrain { Pillars, Terrain }
@@ -40,9 +41,11 @@ pub view ValleyMap() {
         scrapes={game.verdict.contact.scrapes}
       />
       <Pillars valley={game.valley}/>
+      <Hints/>
       <Handles/>
       <Hiker/>
       <GapLabels/>
+      <Lesson/>
       <Saw/>
     </g>
   </svg>

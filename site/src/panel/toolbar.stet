@@ -1,4 +1,4 @@
-// The buttons that take moves back.
+// The buttons that take moves back, and the one that gives hints.
 import icons { Icon }
 import ../game
 
@@ -24,6 +24,10 @@ pub view Toolbar() {
     </button>
     <button class="ghost" disabled={game.glacier.cuts.is_empty()} on.click={game.start_over()}>
       <Icon name={icons.rotate_ccw}/>"Start over"
+    </button>
+    <button class="ghost hint" on.click={game.next_hint()}>
+      <Icon name={icons.lightbulb}/>
+      if game.hints == 0 { "Hint" } else if game.hints < game.level.par() { "More" } else { "Hide" }
     </button>
   </div>
 }

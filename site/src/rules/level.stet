@@ -5,6 +5,7 @@ import ./geometry { point }
 import ./glacier { Allowance, Glacier, Length, Slab }
 import ./hike { Hike, plan_hike }
 import ./pose { Pose }
+import ./section { Section }
 import ./valley { Contact, Pillar, Reach, Valley }
 
 // Every level's slab lies within this map, both when it's straight and when it's solved.
@@ -31,6 +32,13 @@ pub fn Level.par(self) -> Size { @solution.size }
 
 pub fn Level.valley(self) -> Valley {
   Valley.carve(@slab.head.anchor, @slab.head.heading, @course, @pillars)
+}
+
+// Each hint shows one more of the solution's cuts, by the sections down to the one below it.
+pub fn Level.hinted_sections(self, hints: Size) -> List<Section> {
+  if hints == 0 { return [] }
+  solved = Glacier(@slab, @solution) catch _ { panic("a solution keeps the rules") }
+  solved.sections[..solved.section_above(min(hints, @par())) + 1]
 }
 
 pub data Verdict { contact: Contact, hike: Hike }
