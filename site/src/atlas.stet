@@ -5,9 +5,10 @@ import ./game
 import ./map/paths
 import ./rules/glacier { Glacier }
 import ./rules/level { Level, map_height, map_width }
-import ./rules/levels { levels }
+import ./rules/levels { level_at, levels }
 import ./rules/progress { Number }
 
+// The uncharted valleys have no end, so two show at first, and one more as each is solved.
 pub view Atlas(on.close) {
   <dialog.Dialog class="atlas" aria-label="Valleys" on.close={on.close()}>
     <header>
@@ -17,7 +18,7 @@ pub view Atlas(on.close) {
       </button>
     </header>
     <ol>
-      for number in 1..=levels.size {
+      for number in 1..=game.progress.first_unsolved(from: levels.size + 2) {
         <li>
           <Tile
             number={number}
@@ -33,7 +34,7 @@ pub view Atlas(on.close) {
 }
 
 view Tile(number: Number, ...button) {
-  live level = levels[number - 1]
+  live level = level_at(number)
   live best = game.progress.best(number)
 
   <button class="plain tile" aria-label={@level.name} aria-current={number == game.number} ...>

@@ -3,7 +3,7 @@ import ./player {
   coaching, cut_first_valley, go_to, make_cut, open_game, play_solution, start_drag,
 }
 import ./rules/cut { Cut }
-import ./rules/levels { levels }
+import ./rules/levels { level_at, levels }
 
 with test_tabs
 
@@ -16,8 +16,21 @@ test "every valley can be solved from the panel, one after another" {
     expect tab.texts(css("h2")) == [level.name] and praise(tab).is_empty()
     play_solution(tab, level.solution)
     expect praise(tab) == ["Solved on par, in {level.par().with_noun("cut", "cuts")}"]
-    if level.name != "The Long Way Down" { tab.click("Next valley") }
+    tab.click("Next valley")
   }
+}
+
+test "solving the last valley in the atlas brings another" {
+  tab = open_game()
+  tab.click("Valleys")
+  expect tab.count(css(".tile")) == 12
+  tab.click(level_at(12).name)
+  play_solution(tab, level_at(12).solution)
+  tab.click("Next valley")
+  tab.reload()
+  expect tab.texts(css("h2")) == [level_at(13).name]
+  tab.click("Valleys")
+  expect tab.count(css(".tile")) == 13
 }
 
 test "a spare cut is over par, and the best score stays when the ice is started over" {

@@ -2,7 +2,7 @@
 import icons { Icon }
 import ./game
 import ./rules/glacier { Refusal }
-import ./rules/levels { levels }
+import ./rules/progress { Number }
 
 table explain(refusal: Refusal) -> Str {
   :out_of_cuts  => "You have no cuts left. Slide one of yours by its hinge, or heal it."
@@ -59,8 +59,8 @@ view Victory() {
   <div class="victory">
     <Icon name={if @cuts <= game.level.par() { icons.star } else { icons.check }}/>
     <strong>{praise(@cuts, game.level.par())}</strong>
-    if game.number < levels.size {
-      <button class="primary" on.click={game.open_level(game.number + 1)}>
+    if Number.of(game.number + 1) is some(next) {
+      <button class="primary" on.click={game.open_level(next)}>
         "Next valley" <Icon name={icons.arrow_right}/>
       </button>
     }

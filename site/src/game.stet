@@ -6,15 +6,15 @@ import ./rules/drag { Drag, Plan, cut_along }
 import ./rules/geometry { Point }
 import ./rules/glacier { Glacier, Refusal }
 import ./rules/level { judge }
-import ./rules/levels { levels }
+import ./rules/levels { level_at }
 import ./rules/progress { Number, Progress }
 
 live saved = storage.slot("progress", Progress {})
 pub live progress = @saved.value
 
 // Another tab may open another level, and this one stays where it is.
-pub var number: Number = min(@progress.current, levels.size)
-pub live level = levels[@number - 1]
+pub var number: Number = @progress.current
+pub live level = level_at(@number)
 
 pub var glacier = @progress.resume(@number, @level)
 

@@ -33,8 +33,7 @@ pub view GapLabels() {
 }
 
 fn beyond_mouth(index: Size) -> Point {
-  cut = game.glacier.cuts[index]
-  (upper, lower) = (game.glacier.pose_above(index), game.glacier.pose_above(index + 1))
-  mouth = upper.place(cut.mouth()).mix(lower.place(cut.mouth()), 0.5)
-  mouth + (mouth - upper.place(cut.tip())).normalize_or_zero() * 52.0
+  mouth = game.glacier.middle_of_mouth(index)
+  tip = game.glacier.pose_above(index).place(game.glacier.cuts[index].tip())
+  mouth + (mouth - tip).normalize_or_zero() * 52.0
 }

@@ -83,10 +83,17 @@ pub fn Glacier.section_at(self, position: Point) -> Size? {
   @sections.find_where(section => contains(section.corners, position))
 }
 
-// Returns the index of the section just above a cut. Changing the cut doesn't move that one.
+// Returns the index of the section just above a cut, which changing the cut doesn't move. One past
+// the last cut, that's the section with the snout.
 pub fn Glacier.section_above(self, cut: Size) -> Size { cut + count_forks(@cuts[..cut]) }
 
 pub fn Glacier.pose_above(self, cut: Size) -> Pose { @sections[@section_above(cut)].pose }
+
+// The point in the valley that's halfway between the two corners of a cut's mouth.
+pub fn Glacier.middle_of_mouth(self, cut: Size) -> Point {
+  mouth = @cuts[cut].mouth()
+  @pose_above(cut).place(mouth).mix(@pose_above(cut + 1).place(mouth), 0.5)
+}
 
 // Returns the new cut's index.
 pub fn Glacier.add(edit self, cut: Cut) -> Size {

@@ -4,6 +4,8 @@ import ./footing { Pool }
 import ./geometry { point }
 import ./glacier { Allowance }
 import ./level { Level, slab_at }
+import ./progress { Number }
+import ./uncharted { uncharted }
 import ./valley { Pillar, Reach }
 
 fn straight(length: F64, width: F64) -> Reach { Reach { length, width } }
@@ -11,6 +13,8 @@ fn straight(length: F64, width: F64) -> Reach { Reach { length, width } }
 fn bend(turn: F64, length: F64, width: F64) -> Reach { Reach { length, turn, width } }
 
 fn pool(x: F64, y: F64, radius: F64) -> Pool { Pool { center: point(x, y), radius } }
+
+pub fn level_at(number: Number) -> Level { levels.get(number - 1) else uncharted(number) }
 
 pub const levels: List<Level> = [
   Level {

@@ -16,6 +16,12 @@ pub Attempt is Json
 
 pub fn Progress.best(self, number: Int) -> Size? { (try @attempts.get(number)).best }
 
+pub fn Progress.first_unsolved(self, from: Number = 1) -> Number {
+  var number = from
+  while @best(number) is not none and Number.of(number + 1) is some(next) { number = next }
+  number
+}
+
 pub fn Progress.record(edit self, number: Number, cuts: [Cut], is_solved: Bool) {
   // A best score is never lost, and only a solution can set one.
   claim if (old self).best(number) is some(before) { @best(number) is some(now) and now <= before }
