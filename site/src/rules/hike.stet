@@ -3,7 +3,7 @@ import ./footing { Foothold, Ground, camp }
 import ./geometry { Point, Segment, distance }
 import ./route { is_route, search, stride }
 
-// If the way isn't open, `stops` is the route that has the fewest gaps that are too wide.
+// If the way isn't open, `stops` is the route that comes closest to being open.
 pub data Hike { is_open: Bool, stops: List<Foothold> }
 
 pub fn plan_hike(ground: Ground) -> Hike {

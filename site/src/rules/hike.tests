@@ -33,6 +33,11 @@ test "a fork's wedge makes one wide gap into two narrow ones" {
   expect hike.is_open and widths(hike) == [9.72, 9.72]
 }
 
+test "when both of a fork's branches are too wide, they're blamed, and not its far wider stem" {
+  hike = hike_over([opened(90).toggled_fork()])
+  expect hike.blockers().map(step => step.crevasse) == [1, 2] and widths(hike) == [12.37, 12.37]
+}
+
 test "a pool by the hinge sends the hiker to where the gap is wider" {
   pools = [Pool { center: point(300.0, 66.0), radius: 15.5 }]
   expect widths(hike_over([opened(19)], pools: pools)) == [9.9]

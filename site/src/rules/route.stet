@@ -15,17 +15,18 @@ spec fn is_passable(ground: Ground, longest_step: F64, route: [Size]) -> Bool {
     and (every i in 1..route.size { can_move(ground, longest_step, route[i - 1], route[i]) })
 }
 
-pub fn can_move(ground: Ground, longest_step: F64, from: Size, to: Size) -> Bool {
+fn can_move(ground: Ground, longest_step: F64, from: Size, to: Size) -> Bool {
   (here, there) = (ground.footholds[from], ground.footholds[to])
   if here.section == there.section { return can_walk(here, there, ground.pools) }
   are_facing(here, there) and distance(here.position, there.position) <= longest_step
 }
 
-// The hiker will go well out of her way for a narrower gap.
+// The hiker will go well out of her way for a narrower gap. One that's too wide costs more than any
+// detour, and then by how much it would have to close.
 fn effort(here: Foothold, there: Foothold) -> F64 {
   length = distance(here.position, there.position)
   if here.section == there.section { return length }
-  if length <= stride { 12.0 * length } else { 1e7 + 1e3 * length }
+  if length <= stride { 12.0 * length } else { 1e4 * (1.0 + length - stride) }
 }
 
 // The easiest way to a foothold that's been found so far.
