@@ -19,3 +19,8 @@ test "the help opens and closes, and its keys don't reach the ice behind it" {
   tab.press("escape")
   expect tab.count(css("dialog")) == 0 and tab.count(css(".section")) == 1
 }
+
+test "nothing panics or hangs, whatever is pressed" {
+  set_time_limit(120s)
+  open_tab("/").run_random_steps(150)
+}

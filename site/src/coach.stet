@@ -10,7 +10,7 @@ table explain(refusal: Refusal) -> Str {
   :near_end     => "That's too near the end of the slab."
   :crowded      => "That's too close to another cut."
   :overlap      => "The ice would run into itself."
-  :shut         => "A crevasse can only open. To bend the other way, cut from the other side."
+  :shut         => "A crevasse can only open. To bend the other way, press Other side."
   :out_of_range => "That's as far as it goes."
 }
 
@@ -20,6 +20,10 @@ live suggestion = suggest()
 
 fn suggest() -> Str {
   if game.planned is not none { return "Let go to cut. The hinge will be at the far side." }
+  if game.drag is some(:cutting(_)) {
+    return "Drag across the ice, from one side toward the other."
+  }
+
   if game.glacier.cuts.is_empty() {
     return "Start outside the ice, and drag across it to cut a crevasse."
   }

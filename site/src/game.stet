@@ -55,6 +55,14 @@ pub live planned_refusal: Refusal? = if @planned is some(plan) {
   none
 }
 
+task forget_refusal {
+  restart on @refusal, @drag
+
+  if @refusal is none or @drag is not none { return }
+  await sleep(3500ms)
+  @refusal = none
+}
+
 // Finishes whatever move is under way, as one step for Undo. Every other move begins with this, so
 // a drag never outlives the cut that it holds.
 pub fn settle() {
@@ -97,7 +105,7 @@ pub fn move(to: Point) {
 }
 
 pub fn release() {
-  if @planned is some(plan) { add_cut(plan.cut) } else { begin_move() }
+  if @planned is some(plan) { add_cut(plan.cut) } else { settle() }
 }
 
 pub fn cancel_drag() {

@@ -1,4 +1,4 @@
-import test_tabs { css, open_blank_tab }
+import test_tabs { BrowserTab, css, open_blank_tab }
 import ../player { coaching, cut_first_valley, drag, open_game, placement, point_at, start_drag }
 
 with test_tabs
@@ -40,6 +40,7 @@ test "a stroke that's drawn back out of the ice makes no cut" {
   tab = open_game()
   start_drag(tab, (545.0, 150.0), (545.0, 260.0))
   point_at(tab, 545.0, 190.0)
+  expect coaching(tab) == "Drag across the ice, from one side toward the other."
   tab.pointer_up()
   expect tab.count(css(".section")) == 1
 }
@@ -62,11 +63,28 @@ test "Escape puts the ice back, and the rest of that drag does nothing" {
   expect placement(tab, 1) == shut
 }
 
-test "on a phone the map is turned, and a finger cuts across it" {
+fn open_phone() -> BrowserTab {
   tab = open_blank_tab()
-  tab.resize(400, 1000)
+  tab.resize(400, 800)
   tab.add_touch_screen()
   tab.visit("/")
+  tab
+}
+
+test "a second finger is ignored, and an interrupted stroke makes no cut" {
+  tab = open_phone()
+  tab.finger_down(css(".board"), 640.0, 530.0)
+  tab.finger_move(css(".board"), 540.0, 530.0)
+  tab.finger_down(css(".board"), 640.0, 800.0, finger: 2)
+  tab.finger_move(css(".board"), 540.0, 800.0, finger: 2)
+  tab.finger_up(finger: 2)
+  expect tab.attribute(css(".planned path"), "d") == "M530.00,210.00 530.00,290.00"
+  tab.cancel_touch()
+  expect tab.count(css(".section")) == 1 and tab.count(css(".planned")) == 0
+}
+
+test "on a phone the map is turned, and a finger cuts across it" {
+  tab = open_phone()
 
   // The slab now runs down the screen, and its left side is on the right.
   tab.finger_down(css(".board"), 640.0, 530.0)

@@ -1,5 +1,8 @@
-import test_tabs { BrowserTab, css }
-import ../player { coaching, cut_first_valley, open_game, placement, point_at, start_drag }
+import test_tabs { BrowserTab, css, wait }
+import ../player {
+  coaching, cut_first_valley, make_cut, open_game, placement, point_at, start_drag,
+}
+import ../rules/cut { Cut }
 
 with test_tabs
 
@@ -58,6 +61,27 @@ test "a slider's whole drag is one step" {
   expect readings(tab)[0] == "90°"
   tab.click("Undo")
   expect readings(tab)[0] == "0°"
+}
+
+test "a slider's drag is saved even if it ends against a stop" {
+  tab = open_game()
+  tab.click("Add a cut")
+  tab.type("Slant", "60")
+  tab.point_at("Position", 60.0, 12.0)
+  tab.pointer_down()
+  for x in [100.0, 190.0, 200.0] { tab.point_at("Position", x, 12.0) }
+  tab.pointer_up()
+  tab.reload()
+  expect readings(tab)[1] == "79.0 m"
+}
+
+test "a complaint gives way to the good news after a while" {
+  tab = open_game()
+  make_cut(tab, Cut { side: :left, position: 415, opening: 29 })
+  tab.press("f")
+  expect not tab.is_visible("Next valley")
+  wait(4s)
+  expect tab.is_visible("Next valley")
 }
 
 test "the keys obey the allowance too" {
