@@ -14,6 +14,8 @@
 }
 
 .game {
+  --secondary: #262e4d;
+  --accent: #323c62;
   display: grid;
   grid-template-columns: minmax(0, 1fr) 21.5rem;
   height: 100dvh;
@@ -27,6 +29,7 @@
   user-select: none;
 }
 
+/* The terrain runs on past the map's edges, to fill a stage of any shape. */
 .stage > svg {
   position: absolute;
   inset: 0;
@@ -43,4 +46,13 @@
   pointer-events: none;
 }
 
-.game.tall { grid-template: 70svh auto / minmax(0, 1fr); height: auto; min-height: 100dvh; }
+/* On a tall screen the map stays in sight while the panel scrolls, and the coach is below it. */
+.game.tall { display: block; height: auto; min-height: 100dvh; }
+.tall .stage { position: sticky; top: 0; z-index: 1; height: 70svh; }
+.tall /* The terrain runs on past the map's edges, to fill a stage of any shape. */
+.stage > svg { height: calc(100% - 3rem); }
+.tall .overlay { inset: auto 0 0; justify-items: stretch; }
+
+@media (max-height: 500px) {
+  .overlay { inset: auto 0.5rem 0.4rem; }
+}

@@ -15,3 +15,19 @@
 .victory button { flex: none; margin: 0 -0.5rem 0 0.5rem; border-radius: 2rem; pointer-events: auto; }
 
 .problem { border-color: var(--rock-alarm); color: #ffd3d7; }
+
+:global(.tall) .coach {
+  display: grid;
+  place-content: center;
+  min-height: 3rem;
+  padding-block: 0.2rem;
+  border-width: 1px 0;
+  border-radius: 0;
+  background: #1b2240;
+  font-size: 0.85rem;
+  line-height: 1.3;
+}
+
+@media (max-height: 500px) {
+  .coach { padding-block: 0.25rem; font-size: 0.75rem; }
+}

@@ -1,7 +1,7 @@
 .help { width: min(48rem, 100vw - 1.5rem); max-width: none; background: var(--night); }
 header { display: flex; align-items: center; justify-content: space-between; }
 h2 { margin: 0; font-family: var(--font-heading); font-size: 1.7rem; }
-p { margin: 0; color: inherit; }
+p { margin-block: 1rem; color: inherit; }
 
 .lessons { display: grid; grid-template-columns: repeat(auto-fit, minmax(12rem, 1fr)); gap: 1rem; }
 figure { margin: 0; }

@@ -1,5 +1,7 @@
 .gap { fill: #0b3f86; opacity: 0.6; }
 
+.lips { stroke: #1a6fb0; stroke-width: 2.4; stroke-linecap: round; pointer-events: none; }
+
 .blocking {
   fill: var(--gap-alarm);
   stroke: var(--gap-alarm);

@@ -19,6 +19,11 @@ pub view Gaps() {
   }
 }
 
+// These go over the ice, so that a crevasse shows even when it's shut.
+pub view Lips() {
+  <path class="lips" d={paths.lines(@all_crevasses.flat_map(it => it.lips(game.glacier)))}/>
+}
+
 // A cut gets one label, even if both of a fork's branches are too wide.
 pub view GapLabels() {
   for cut in 0..game.glacier.cuts.size {

@@ -2,10 +2,11 @@
 import ../game
 import ../rules/geometry { Point, point }
 import ./controls { Handles, Saw }
-import ./gaps { GapLabels, Gaps }
+import ./gaps { GapLabels, Gaps, Lips }
 import ./hiker { Hiker }
 import ./hints { Hints, Lesson }
 import ./ice { Grounding, Ice }
+import ./relief { Light }
 import ./screen
 import ./terrain { Pillars, Terrain }
 
@@ -21,7 +22,7 @@ pub view ValleyMap() {
     game.press(position_of(event), reach_of(event))
   }
 
-  <Terrain valley={game.valley}/>
+  <Terrain valley={game.valley} light={Light.all[(game.number - 1) % Light.all.size]}/>
   <svg
     class="board"
     viewBox={screen.camera.view_box()}
@@ -40,6 +41,7 @@ pub view ValleyMap() {
         valley={game.valley}
         scrapes={game.verdict.contact.scrapes}
       />
+      <Lips/>
       <Pillars valley={game.valley}/>
       <Hints/>
       <Handles/>

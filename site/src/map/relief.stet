@@ -13,10 +13,17 @@ const highest = 210.0
 const bands = 12
 const shades = 12
 
+// The valleys take turns at these times of day. The colors are red, green and blue, from 0 to 255.
+pub table Light | shadow: Vec3<F64> | slopes: Vec3<F64>   | summits: Vec3<F64> {
+  dusk          | vec3(44, 44, 78)  | vec3(140, 112, 124) | vec3(255, 186, 150)
+  night         | vec3(26, 34, 66)  | vec3(72, 92, 146)   | vec3(176, 190, 245)
+  morning       | vec3(52, 52, 68)  | vec3(142, 124, 104) | vec3(255, 216, 150)
+}
+
 // All the triangles of one color, which keeps the number of elements small.
 pub data Facets { color: Vec3<F64>, path: Text }
 
-pub fn mountains(stream: [Point]) -> List<Facets> {
+pub fn mountains(stream: [Point], light: Light) -> List<Facets> {
   mesh = grid(stream)
   var by_tone = Map<(Int, Int), Text>()
   for row in 1..mesh.size {
@@ -35,7 +42,7 @@ pub fn mountains(stream: [Point]) -> List<Facets> {
     }
   }
 
-  by_tone.map((tone, path) => Facets { color: color(tone.0, tone.1), path })
+  by_tone.map((tone, path) => Facets { color: color(light, tone.0, tone.1), path })
 }
 
 fn grid(stream: [Point]) -> List<List<Vec3<F64>>> {
@@ -55,7 +62,7 @@ fn height(at: Point, stream: [Point]) -> F64 {
   climb = 1.0 - (-max(nearest - 55.0, 0.0) / 150.0).exp()
   ridges = ridge(at.x * 0.0071 + 1.3 * (at.y * 0.0083).sin())
     + ridge(at.y * 0.0093 - 1.1 * (at.x * 0.0067).cos())
-  highest * climb * (0.38 + 0.27 * ridges + 0.1 * noise(at))
+  highest * climb * (0.38 + 0.27 * ridges + 0.07 * noise(at))
 }
 
 fn ridge(phase: F64) -> F64 { 1.0 - phase.sin().abs() }
@@ -64,19 +71,18 @@ fn noise(at: Point) -> F64 {
   ((at.x * 12.9898 + at.y * 78.233).sin() * 43758.5453).floor_mod(1.0)
 }
 
-// Returns a triangle's band of height, and how squarely it faces the evening sun.
+// Returns a triangle's band of height, and how squarely it faces the light.
 fn tone(corners: [Vec3<F64>; 3]) -> (Int, Int) {
   [a, b, c] = corners
   normal = (b - a).cross(c - a).normalize_or_zero()
-  light = normal.dot(vec3(-0.62, -0.55, 0.56))
+  facing = normal.dot(vec3(-0.62, -0.55, 0.56))
   level = (a.z + b.z + c.z) / 3.0 / highest
-  ((level * F64(bands)).to_int_clamped(0, bands), (light * F64(shades)).to_int_clamped(0, shades))
+  ((level * F64(bands)).to_int_clamped(0, bands), (facing * F64(shades)).to_int_clamped(0, shades))
 }
 
-fn color(band: Int, shade: Int) -> Vec3<F64> {
-  level = F64(band) / F64(bands)
-  light = F64(shade) / F64(shades)
-  shadow = vec3(44.0, 44.0, 78.0).mix(vec3(62.0, 60.0, 112.0), level)
-  sunlit = vec3(140.0, 112.0, 124.0).mix(vec3(255.0, 186.0, 150.0), level)
-  shadow.mix(sunlit, light * light).map(F64.round)
+fn color(light: Light, band: Int, shade: Int) -> Vec3<F64> {
+  (level, facing) = (F64(band) / F64(bands), F64(shade) / F64(shades))
+  shadow = light.shadow * (1.0 + 0.42 * level)
+  sunlit = light.slopes.mix(light.summits, level)
+  shadow.mix(sunlit, facing * facing).map(F64.round)
 }

@@ -2,11 +2,11 @@
 import ../rules/geometry { Point, point }
 import ../rules/valley { Valley }
 import ./paths
-import ./relief
+import ./relief { Light }
 import ./screen
 
-pub view Terrain(valley: Valley) {
-  live facets = relief.mountains(valley.stream)
+pub view Terrain(valley: Valley, light: Light) {
+  live facets = relief.mountains(valley.stream, light)
   live floor = paths.polygon(valley.floor)
 
   <svg class="terrain" viewBox={screen.camera.view_box()} aria-hidden="true">

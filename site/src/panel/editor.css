@@ -28,7 +28,7 @@ header :global([role="tab"][aria-selected="true"]) { background: var(--chosen); 
 .sliders { display: grid; gap: 0.2rem; margin-block: 0.7rem; }
 label { display: grid; grid-template-columns: 5.4rem minmax(0, 1fr) 3.2rem; align-items: center; gap: 0.4rem; }
 label > * { grid-column: auto; }
-input { --primary: #a98bff; width: 100%; height: 1.7rem; min-height: 0; }
+input { width: 100%; height: 1.7rem; min-height: 0; }
 .reading { color: #b9c3dc; font-variant-numeric: tabular-nums; text-align: right; }
 
 .changes { display: flex; gap: 0.4rem; }

@@ -3,7 +3,6 @@ import icons { Icon }
 import ../game
 import ../rules/glacier { count_forks }
 import ../rules/hike { Hike }
-import ../rules/route { stride }
 import ../units
 
 pub view Goals() {
@@ -56,5 +55,5 @@ fn describe_hike(hike: Hike) -> Text {
 
   widest = hike.steps().map(step => step.leap.length()).max() else 0.0
   if widest < 1e-6 { return "The hiker can walk to the flag" }
-  "Her widest step is {units.gap_width(widest)} of {units.gap_width(stride)}"
+  "The hiker's widest step is {units.gap_width(widest)}"
 }

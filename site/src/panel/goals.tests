@@ -15,7 +15,7 @@ test "the goals follow the ice, and the hiker walks once it fits" {
   // She crosses 1.4 m from the hinge, where the gap is 2 × 1.4 × sin 14.5° = 0.701 m.
   drag(tab, (845.0, 250.0), (845.0, 410.0))
   expect goals(tab)
-    == ["1 of 1 cut", "The ice fits between the walls", "Her widest step is 0.71 m of 1.00 m"]
+    == ["1 of 1 cut", "The ice fits between the walls", "The hiker's widest step is 0.71 m"]
   expect tab.count(css(".arrived")) == 0 and tab.count(css(".blocking")) == 0
 
   // The flag's foothold is (469, -40) from the hinge, which 29° turns to (429.59, 192.39).

@@ -4,7 +4,6 @@ aside {
   gap: 1.1rem;
   padding: 1.1rem 1.25rem;
   overflow-y: auto;
-  border-left: 1px solid #ffffff1c;
 }
 
 h1, h2, p { margin: 0; }

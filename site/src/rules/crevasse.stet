@@ -39,5 +39,15 @@ pub fn crevasses(glacier: Glacier) -> List<Crevasse> {
 // The corners of the open gap, in the valley.
 pub fn Crevasse.gap(self, glacier: Glacier) -> List<Point> {
   (upper, lower) = (glacier.sections[@upper].pose, glacier.sections[@lower].pose)
-  [upper.place(@line.from), upper.place(@line.to), lower.place(@line.to), lower.place(@line.from)]
+
+  // A fork's stem ends at the point of the wedge, which is the section between its two lips.
+  ends = glacier.sections[@upper..@lower + 1].map(section => section.pose.place(@line.to))
+  [upper.place(@line.from)] + ends + [lower.place(@line.from)]
+}
+
+pub fn Crevasse.lips(self, glacier: Glacier) -> List<Segment> {
+  [@upper, @lower].map(index => {
+    pose = glacier.sections[index].pose
+    Segment { from: pose.place(@line.from), to: pose.place(@line.to) }
+  })
 }

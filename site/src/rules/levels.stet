@@ -19,7 +19,7 @@ pub fn level_at(number: Number) -> Level { levels.get(number - 1) else uncharted
 pub const levels: List<Level> = [
   Level {
     name: "First Crack",
-    advice: "One cut is enough here. Make it from the outside of the bend, and the ice below will hinge inward.",
+    advice: "The slab is straight, and the valley isn't. Cut from the outside of the bend, and swing the ice off the rock.",
     slab: slab_at(130, 250, 0, 920, Allowance { cuts: 1 }),
     course: [
       straight(140, 140), straight(250, 136), bend(30, 80, 136), straight(480, 150),
