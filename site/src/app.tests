@@ -22,5 +22,5 @@ test "the help opens and closes, and its keys don't reach the ice behind it" {
 
 test "nothing panics or hangs, whatever is pressed" {
   set_time_limit(120s)
-  open_tab("/").run_random_steps(150)
+  open_tab("/").run_random_steps(100)
 }

@@ -1,5 +1,8 @@
 import test_tabs { BrowserTab, css, open_blank_tab }
-import ../player { coaching, cut_first_valley, drag, open_game, placement, point_at, start_drag }
+import ../player {
+  coaching, cut_first_valley, drag, go_to, make_cut, open_game, placement, point_at, start_drag,
+}
+import ../rules/cut { Cut }
 
 with test_tabs
 
@@ -92,4 +95,37 @@ test "on a phone the map is turned, and a finger cuts across it" {
   tab.finger_up()
   expect placement(tab, 1) == "translate(530.00,290.00) rotate(0) translate(-400.00,-80.00)"
   expect not tab.overflows_horizontally(css("html"))
+}
+
+test "the hatching covers the ice as it lies, and is clipped to the rock" {
+  tab = open_game()
+  make_cut(tab, Cut { side: :left, position: 415, opening: 90 })
+  expect tab.attribute(css(".aground"), "clip-path") == "url(#rock)"
+  hatched = tab.attribute(css(".aground"), "d") else panic("there's no hatching")
+  expect hatched.starts_with(
+    "M545.00,210.00 545.00,290.00 130.00,290.00 130.00,210.00ZM625.00,771.00"
+  )
+}
+
+test "taking hold of a section selects the cut that it swings on" {
+  tab = open_game()
+  go_to(tab, "The Horseshoe")
+  drag(tab, (400.0, 150.0), (400.0, 230.0))
+  drag(tab, (800.0, 290.0), (800.0, 230.0))
+  expect tab.texts(css(".reading"))[1] == "67.0 m"
+  drag(tab, (600.0, 220.0), (600.0, 220.0))
+  expect tab.texts(css(".reading"))[1] == "27.0 m"
+  tab.click("Cut 2")
+  expect tab.attribute(css(".handle:has(.diamond)"), "transform")
+    == "translate(800.00 276.00) rotate(0)"
+}
+
+test "ice that curls round stops against itself, and the coach says so" {
+  tab = open_game()
+  go_to(tab, "The Horseshoe")
+  for position in [500, 600, 700] { make_cut(tab, Cut { side: :left, position, opening: 90 }) }
+
+  // The last section's side is 316 long, its hinge is 100 from the first, and sin 18.4° is 100
+  // / 316.
+  expect tab.value("Opening") == "18" and coaching(tab) == "The ice would run into itself."
 }

@@ -1,5 +1,7 @@
 import test_tabs { BrowserTab, css, wait }
-import ../player { coaching, cut_first_valley, drag, open_game }
+import ../player { coaching, cut_first_valley, drag, go_to, make_cut, open_game, play_solution }
+import ../rules/cut { Cut }
+import ../rules/levels { levels }
 
 with test_tabs
 
@@ -36,4 +38,34 @@ test "a gap that's too wide is lit up and measured, and the trail ends there" {
   expect tab.attribute(css(".blocking"), "points")
     == "545.00,210.00 545.00,290.00 545.00,290.00 614.28,250.00"
   expect tab.attribute(css(".trail"), "points") == "166.00,250.00 545.00,276.00"
+}
+
+// The wedge's sides lean by atan(26 / 52), so she crosses 1.565 m from each hinge, and the gap at
+// the wider one is 2 × 1.565 × sin 18° = 0.967 m.
+test "a fork counts as a cut and a fork, and the wider of its steps is shown" {
+  tab = open_game()
+  go_to(tab, "The Wedge")
+  expect tab.texts(css(".tally")) == ["0 of 1 cut", "0 of 1 fork"]
+  play_solution(tab, levels[4].solution)
+  expect tab.texts(css(".tally")) == ["1 of 1 cut", "1 of 1 fork"] and tab.count(css(".used")) == 2
+  expect goals(tab)[3] == "The hiker's widest step is 0.97 m"
+  expect tab.texts(css(".reading")) == ["33°", "36°", "5.2 m", "47.6 m", "square"]
+
+  // At 50° and 60°, the gaps are 1.323 m and 1.565 m.
+  tab.type("Opening", "50")
+  tab.type("2nd opening", "60")
+  expect goals(tab)[3] == "2 gaps are too wide to step across" and tab.count(css(".blocking")) == 2
+  expect tab.texts(css(".gap-label")) == ["1.57 m"]
+}
+
+// The lake's middle pool has a radius of 1.9 m round y = 2.4 m, and she keeps 5 cm from the water.
+test "a lake sends the hiker to a wider gap, and only that gap is lit up" {
+  tab = open_game()
+  go_to(tab, "Meltwater")
+  expect tab.count(css(".water")) == 10
+  make_cut(tab, Cut { side: :left, position: 150, opening: 0 })
+  make_cut(tab, Cut { side: :right, position: 310, opening: 30 })
+  expect tab.texts(css(".gap-label")) == ["2.26 m"]
+  expect tab.attribute(css(".blocking"), "points")
+    == "430.00,630.00 430.00,550.00 430.00,550.00 470.00,619.28"
 }

@@ -10,3 +10,8 @@ test "a number always gives the same valley, and the next gives another" {
   expect uncharted(11).solution == uncharted(11).solution
   expect uncharted(11).solution != uncharted(12).solution
 }
+
+test "the dice find a valley for every number that a player can reach" {
+  set_time_limit(120s)
+  for number in 11..=9999 { expect uncharted(number).par() >= 3 }
+}
