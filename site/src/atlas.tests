@@ -1,4 +1,4 @@
-import test_tabs { BrowserTab, css }
+import test_tabs { BrowserTab, css, wait }
 import ./player {
   coaching, cut_first_valley, go_to, make_cut, open_game, play_solution, start_drag,
 }
@@ -36,12 +36,17 @@ test "solving the last valley in the atlas brings another" {
 test "a spare cut is over par, and the best score stays when the ice is started over" {
   tab = open_game()
   go_to(tab, "Meltwater")
-  play_solution(tab, levels[5].solution + [Cut { side: :left, position: 800 }])
+  play_solution(tab, [Cut { side: :left, position: 120 }] + levels[5].solution)
   expect praise(tab) == ["Solved in 3 cuts. Par is 2"]
+  tab.click("Valleys")
+  expect tab.texts(css(".solved")) == ["3 cuts, par 2"] and tab.count(css(".par")) == 0
+  tab.click("Close")
+  tab.click("Cut 1")
   tab.click("Heal")
   tab.click("Start over")
   tab.click("Valleys")
   expect tab.texts(css(".score"))[4..7] == ["Par 1", "2 cuts, par 2", "Par 3"]
+  expect tab.count(css(".par")) == 1
 }
 
 test "ice that fits isn't a solution while the hiker is blocked" {
@@ -50,6 +55,11 @@ test "ice that fits isn't a solution while the hiker is blocked" {
   make_cut(tab, Cut { side: :right, position: 459, opening: 64 })
   expect coaching(tab) == "The ice fits, but the hiker can't step across a yellow gap."
   expect praise(tab).is_empty() and tab.texts(css(".gap-label")) == ["1.49 m"]
+
+  // She walks to the brink, and waits there.
+  wait(6s)
+  expect tab.attribute(css(".hiker"), "transform") == "translate(619.00 624.00) rotate(0)"
+  expect tab.count(css(".arrived")) == 0
 }
 
 test "swinging through the answer doesn't count, unless the ice is left there" {

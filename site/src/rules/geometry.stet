@@ -3,7 +3,8 @@ import vectors { Vec2 }
 
 pub type Point = Vec2<F64>
 
-// Floats round, so two shapes that only touch can seem to overlap by this much. It's 0.1 microns.
+// Floats round, so two shapes that only touch can seem to overlap by this much. It's a tenth of a
+// micron.
 pub const hair = 1e-6
 
 pub fn point(x: F64, y: F64) -> Point { Vec2 { x, y } }

@@ -1,5 +1,5 @@
-import ./cut { Fork, Opening, Side, Slant, slab_width }
-import ./geometry { distance, edges, point }
+import ./cut { Opening, Side, Slant, slab_width }
+import ./geometry { edges, point }
 
 pub fn test_slab(cuts: Size = 6, forks: Size = 2) -> Slab {
   head = Pose(point(0.0, 0.0), point(0.0, 0.0), 0)

@@ -1,5 +1,5 @@
-import ./cut { Cut, Fork, Opening, slab_width }
-import ./footing { Pool, camp_spot, flag_spot, is_firm }
+import ./cut { Cut, Opening }
+import ./footing { Pool, are_facing, is_firm }
 import ./geometry { contains, point }
 import ./glacier { Glacier, Move, played, test_slab }
 
@@ -66,6 +66,32 @@ test "a hike is blocked just when one of its steps is too wide" (moves: List<Mov
   hike = plan_hike(Ground(played(test_slab(), moves), scattered_pools))
   expect hike.stops.last()?.spot == point(964.0, 40.0)
   expect hike.is_open == not hike.steps().any(step => step.is_too_wide())
+}
+
+test "the hiker never gets her feet wet, or walks on the rubble" (moves: List<Move>) {
+  stops = plan_hike(Ground(played(test_slab(), moves), scattered_pools)).stops
+  for i in 1..stops.size {
+    leg = Segment { from: stops[i - 1].spot, to: stops[i].spot }
+    for step in 0..=50 {
+      spot = leg.at(F64(step) / 50.0)
+      expect is_firm(spot.mix(point(spot.x, 40.0), 1e-9), scattered_pools)
+    }
+  }
+}
+
+test "two wide gaps close together are both blamed, since a step crosses only one" {
+  hike = hike_over([opened(45), Cut { side: :left, position: 320, opening: 45 }])
+  expect hike.blockers().map(step => step.crevasse) == [0, 1]
+}
+
+test "a step never runs along a crevasse, to get past a pool" {
+  puddle = [Pool { center: point(300.0, 40.0), radius: 3.0 }]
+  ground = Ground(Glacier(test_slab(), [opened(0)]), puddle)
+  for from in ground.footholds {
+    for to in ground.footholds {
+      if are_facing(from, to) { expect (from.spot.y < 40.0) == (to.spot.y < 40.0) }
+    }
+  }
 }
 
 // This knows nothing of footholds. It floods a grid on the slab, and passes from a cell to the next

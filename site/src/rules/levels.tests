@@ -1,4 +1,3 @@
-import ./cut { Opening, Position }
 import ./footing { Ground }
 import ./glacier { Glacier, Move, played }
 import ./hike { plan_hike }

@@ -2,7 +2,6 @@
 import math { pi, tau }
 import ./geometry { Point, Segment, contains, edges, middle, point }
 import ./glacier { Glacier }
-import ./section { Section }
 
 // A stretch of the valley's course, which turns evenly by `turn` degrees clockwise. Its floor
 // widens or narrows along it, to `width` at its end.
