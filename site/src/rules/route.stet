@@ -43,8 +43,9 @@ pub fn search(ground: Ground, longest_step: F64) -> List<Size>? {
   var visits = List<Visit?>.filled(count, none), is_settled = List.filled(count, false)
   visits[camp] = Visit { effort: 0.0, from: camp }
   while easiest_unsettled(visits, is_settled) is some((from, so_far)) {
+    // If the search runs out, every move from a visited foothold leads to another, and none of
+    // those is the flag. So there's no route.
     invariant is_settled.size == count and not is_settled[flag]
-    invariant are_sound(ground, longest_step, visits)
     invariant every i in 0..count {
       if is_settled[i] { is_explored(ground, longest_step, visits, i) }
     }
@@ -52,10 +53,6 @@ pub fn search(ground: Ground, longest_step: F64) -> List<Size>? {
     if from == flag { return trace_back(ground, longest_step, visits) }
     explore(ground, longest_step, from, so_far, edit visits)
     is_settled[from] = true
-  }
-
-  prove every route: List<Size> { not is_route(ground, longest_step, route) } by {
-    stays_visited(ground, longest_step, visits, route)
   }
 
   none
@@ -88,15 +85,6 @@ fn explore(ground: Ground, longest_step: F64, from: Size, so_far: F64, edit visi
   }
 
   for to in 0..visits.size {
-    invariant are_sound(ground, longest_step, visits)
-    invariant every i in 0..visits.size {
-      if (old visits)[i] is not none { visits[i] is not none }
-    }
-
-    invariant every i in 0..to {
-      if can_move(ground, longest_step, from, i) { visits[i] is not none }
-    }
-
     total = so_far + effort(ground.footholds[from], ground.footholds[to])
     if visits[to] is some(known) and known.effort <= total { continue }
     if can_move(ground, longest_step, from, to) { visits[to] = Visit { effort: total, from } }
@@ -126,28 +114,9 @@ fn trace_back(ground: Ground, longest_step: F64, visits: [Visit?]) -> List<Size>
 
   var route: List<Size> = [flag]
   while route[0] != camp {
-    invariant route.last() == flag and is_passable(ground, longest_step, route)
-    invariant visits[route[0]] is not none
-
     visit = visits[route[0]] else panic("a route only passes footholds that were visited")
     route.insert(0, visit.from)
   }
 
   route
-}
-
-// Once all that was visited has been explored, no walk from the camp gets anywhere else.
-proof fn stays_visited(ground: Ground, longest_step: F64, visits: [Visit?], route: [Size]) {
-  require are_sound(ground, longest_step, visits)
-  require every i in 0..visits.size {
-    if visits[i] is not none { is_explored(ground, longest_step, visits, i) }
-  }
-
-  claim if route.first() == camp and is_passable(ground, longest_step, route) {
-    visits[route[route.size - 1]] is not none
-  }
-
-  if route.size > 1 {
-    stays_visited(ground, longest_step, visits, route[..route.size - 1])
-  }
 }

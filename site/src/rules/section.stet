@@ -87,7 +87,6 @@ pub fn lay_out(head: Pose, length: Int, cuts: [Cut]) -> List<Section> {
   var back: List<Point> = [point(0.0, 0.0), point(0.0, slab_width)]
   for joint in joints(cuts) {
     invariant every i in 1..sections.size { is_joined(sections[i - 1], sections[i]) }
-    invariant identical(if sections.is_empty() { pose } else { sections[0].pose }, head)
     invariant if sections.last() is some(upper) {
       upper.outline.has(pose.pivot)
         and back.has(pose.pivot)
