@@ -1,7 +1,7 @@
 // How the glacier stands against the allowance and the two things that it has to do.
 import icons { Icon }
 import ../game
-import ../rules/glacier { count_forks }
+import ../rules/cut { count_forks }
 import ../rules/hike { Hike }
 import ../units
 

@@ -52,6 +52,8 @@ pub Fork is Json
 
 pub fn Cut.is_forked(self) -> Bool { @fork is not none }
 
+pub fn count_forks(cuts: [Cut]) -> Size { cuts.count(cut => cut.is_forked()) }
+
 pub fn Cut.total_opening(self) -> Int { @opening + @get(:second_opening) }
 
 pub fn Cut.mouth(self) -> Point { point(F64(@position + @slant), @side.y) }

@@ -1,9 +1,9 @@
 // The slab with its cuts. Every change goes through `Glacier.new`, which refuses any that would
 // break a rule.
-import ./cut { Cut, Knob }
+import ./cut { Cut, Knob, count_forks }
 import ./geometry { Point, are_apart, contains }
 import ./pose { Pose }
-import ./section { Section, is_joined, lay_out }
+import ./section { Section, is_joined, is_parted_by, lay_out }
 
 // The hiker's camp and the flag stand on these lengths of ice, which can't be cut.
 pub const head_room = 70
@@ -34,10 +34,11 @@ pub type Glacier {
   claim identical(@sections[0].pose, @slab.head)
   claim every i in 1..@sections.size { is_joined(@sections[i - 1], @sections[i]) }
 
+  // Each hinge is where its cut ends, and is turned by that cut's opening.
+  claim every i, cut in @cuts { is_parted_by(cut, @sections, i + count_forks(@cuts[..i])) }
+
   // No two sections overlap.
   claim are_all_apart(@sections)
-
-pub fn count_forks(cuts: [Cut]) -> Size { cuts.count(cut => cut.is_forked()) }
 
 fn are_all_apart(sections: [Section]) -> Bool {
   claim result == every later in 0..sections.size {

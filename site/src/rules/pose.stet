@@ -16,6 +16,10 @@ pub type Pose {
   claim is_in_reach(@pivot) and is_in_reach(@anchor)
   claim is_unit(@direction)
 
+  // The rules turn the ice by `direction`, and the page draws it by `heading`, so they must agree.
+  claim identical(@direction.x, F64(@heading).to_radians().cos())
+  claim identical(@direction.y, F64(@heading).to_radians().sin())
+
 pub fn is_in_reach(spot: Point) -> Bool { spot.x.abs() <= reach and spot.y.abs() <= reach }
 
 fn is_unit(direction: Point) -> Bool {

@@ -1,10 +1,10 @@
 // The valleys that come after the ones made by hand. Each is carved round a glacier that was bent
 // first, so it has a solution, and its number always gives the same valley.
 import random { Rng }
-import ./cut { Cut, Fork, Side, slab_width }
+import ./cut { Cut, Fork, Side, count_forks, slab_width }
 import ./footing { Pool }
 import ./geometry { Point, point }
-import ./glacier { Allowance, Glacier, count_forks }
+import ./glacier { Allowance, Glacier }
 import ./level { Level, judge, map_height, map_width, slab_at }
 import ./valley { Pillar, Reach }
 
