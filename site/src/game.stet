@@ -18,6 +18,9 @@ pub live level = level_at(@number)
 
 pub var glacier = @progress.resume(@number, @level)
 
+// A glacier keeps to its own slab's allowance, so that slab has to be the level's.
+tested claim @glacier.slab == @level.slab and @settled.slab == @level.slab
+
 // The glacier as the last finished move left it. A drag that's called off goes back to this.
 var settled = @glacier
 

@@ -1,6 +1,6 @@
 // The slab with its cuts. Every change goes through `Glacier.new`, which refuses any that would
 // break a rule.
-import ./cut { Cut, Knob, count_forks }
+import ./cut { Cut, Knob, Side, count_forks }
 import ./geometry { Point, are_apart, contains }
 import ./pose { Pose }
 import ./section { Section, is_joined, is_parted_by, lay_out }
@@ -30,6 +30,9 @@ pub type Glacier {
   claim count_forks(@cuts) <= @slab.allowance.forks
   claim @sections.size == 1 + @cuts.size + count_forks(@cuts)
 
+  // No two cuts cross or crowd each other, which is what keeps the sections convex.
+  claim are_spaced_out(@cuts) and are_clear_of_ends(@cuts, @slab.length)
+
   // The head stays where it is, and every hinge stays joined.
   claim identical(@sections[0].pose, @slab.head)
   claim every i in 1..@sections.size { is_joined(@sections[i - 1], @sections[i]) }
@@ -39,6 +42,42 @@ pub type Glacier {
 
   // No two sections overlap.
   claim are_all_apart(@sections)
+
+// The rules of spacing have their own arithmetic and figures here, so that a slip in the code's
+// can't hide behind them.
+spec fn are_spaced_out(cuts: [Cut]) -> Bool {
+  every later in 0..cuts.size {
+    every earlier in 0..later {
+      last_on(:left, cuts[earlier]) + 20 <= first_on(:left, cuts[later])
+        and last_on(:right, cuts[earlier]) + 20 <= first_on(:right, cuts[later])
+    }
+  }
+}
+
+spec fn are_clear_of_ends(cuts: [Cut], length: Int) -> Bool {
+  every cut in cuts {
+    every side: Side {
+      70 <= first_on(side, cut) and last_on(side, cut) <= length - 70
+    }
+  }
+}
+
+// The first and the last place where a cut meets one side of the slab.
+spec fn first_on(side: Side, cut: Cut) -> Int {
+  if side == cut.side { cut.position + cut.slant } else { cut.position - (cut.fork?.spread else 0) }
+}
+
+spec fn last_on(side: Side, cut: Cut) -> Int {
+  if side == cut.side { cut.position + cut.slant } else { cut.position + (cut.fork?.spread else 0) }
+}
+
+spec fn is_allowed(slab: Slab, cuts: [Cut]) -> Bool {
+  cuts.size <= slab.allowance.cuts
+    and count_forks(cuts) <= slab.allowance.forks
+    and are_spaced_out(cuts)
+    and are_clear_of_ends(cuts, slab.length)
+    and are_all_apart(lay_out(slab.head, slab.length, cuts))
+}
 
 fn are_all_apart(sections: [Section]) -> Bool {
   claim result == every later in 0..sections.size {
@@ -59,6 +98,9 @@ fn are_all_apart(sections: [Section]) -> Bool {
 pub fn Glacier.new(slab: Slab, cuts: [Cut]) -> Glacier {
   claim if succeeds { identical(result.slab, slab) and result.cuts == cuts }
 
+  // Nothing is refused unless it breaks a rule.
+  claim succeeds == is_allowed(slab, cuts)
+
   if cuts.size > slab.allowance.cuts { fail Refusal.out_of_cuts }
   if count_forks(cuts) > slab.allowance.forks { fail Refusal.out_of_forks }
   for index, cut in cuts {
@@ -72,6 +114,8 @@ pub fn Glacier.new(slab: Slab, cuts: [Cut]) -> Glacier {
 }
 
 pub fn Glacier.uncut(slab: Slab) -> Glacier {
+  claim identical(result.slab, slab) and result.cuts.is_empty()
+
   Glacier(slab, []) catch _ { panic("a slab with no cuts breaks no rule") }
 }
 
@@ -98,6 +142,7 @@ pub fn Glacier.middle_of_mouth(self, cut: Size) -> Point {
 
 // Returns the new cut's index.
 pub fn Glacier.add(edit self, cut: Cut) -> Size {
+  claim identical(@slab, old @slab)
   claim if fails { identical(self, old self) }
   claim if succeeds {
     @cuts == (old @cuts)[..result] + [cut] + (old @cuts)[result..]
@@ -125,6 +170,7 @@ pub fn Glacier.refusal_of(self, cut: Cut) -> Refusal? {
 // This can be refused too, since the ice below the cut swings shut, and may land on other ice.
 pub fn Glacier.remove(edit self, index: Size) {
   require index < @cuts.size
+  claim identical(@slab, old @slab)
   claim if fails { identical(self, old self) }
   claim if succeeds { @cuts == (old @cuts)[..index] + (old @cuts)[index + 1..] }
 
@@ -133,6 +179,7 @@ pub fn Glacier.remove(edit self, index: Size) {
 
 pub fn Glacier.replace(edit self, index: Size, cut: Cut) {
   require index < @cuts.size
+  claim identical(@slab, old @slab)
   claim if fails { identical(self, old self) }
   claim if succeeds {
     @cuts == (old @cuts)[..index] + [cut] + (old @cuts)[index + 1..]
@@ -145,7 +192,7 @@ pub fn Glacier.replace(edit self, index: Size, cut: Cut) {
 // something stops it short, it stays there, and this returns the reason.
 pub fn Glacier.adjust(edit self, index: Size, knob: Knob, target: Int) -> Refusal? {
   require index < @cuts.size
-  claim @cuts.size == old @cuts.size
+  claim identical(@slab, old @slab) and @cuts.size == old @cuts.size
   claim (result is none) == (@cuts[index].get(knob) == target)
 
   while @cuts[index].get(knob) != target {
@@ -164,6 +211,8 @@ pub fn Glacier.adjust(edit self, index: Size, knob: Knob, target: Int) -> Refusa
 // Swings the ice below a cut, until the cut is open by `target` degrees in all. A fork's two hinges
 // take turns, so that they end up as even as they can.
 pub fn Glacier.swing(edit self, index: Size, target: Int) -> Refusal? {
+  claim identical(@slab, old @slab) and @cuts.size == old @cuts.size
+
   while @cuts[index].total_opening() != target {
     cut = @cuts[index]
     change = if cut.total_opening() < target { 1 } else { -1 }

@@ -35,6 +35,8 @@ pub fn Progress.record(edit self, number: Number, cuts: [Cut], is_solved: Bool) 
 
 // Saved cuts may have been edited by hand, so they're held to the rules as any others are.
 pub fn Progress.resume(self, number: Number, level: Level) -> Glacier {
+  claim identical(result.slab, level.slab)
+
   attempt = @attempts.get(number) else return Glacier.uncut(level.slab)
   Glacier(level.slab, attempt.cuts) catch _ { Glacier.uncut(level.slab) }
 }
