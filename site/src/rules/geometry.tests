@@ -1,3 +1,7 @@
+import random
+import ./drawn { drawn_convex, shared_area }
+import ./pose { Pose }
+
 fn square(left: F64, top: F64, size: F64) -> List<Point> {
   [
     point(left, top),
@@ -22,6 +26,36 @@ test "shapes can be apart along an edge that only one of them has" {
   expect are_apart(square(0.0, 0.0, 10.0), triangle)
   expect are_apart(triangle, square(0.0, 0.0, 10.0))
   expect not are_apart(square(0.0, 0.0, 11.0), triangle)
+}
+
+test "convex shapes are apart just when they share no area, however they're turned" (
+  seed: u32,
+  heading: i16,
+) {
+  var dice = random.new(seed)
+  pose = Pose(point(0.0, 0.0), point(900.0, 700.0), heading)
+  for _ in 0..10 {
+    (first, second) = (drawn_convex(edit dice), drawn_convex(edit dice))
+    is_clear = shared_area(first, second) < 1e-9
+    expect are_apart(first, second) == is_clear
+    expect are_apart(first.map(it => pose.place(it)), second.map(it => pose.place(it))) == is_clear
+  }
+}
+
+test "a corner may go a tenth of a micron into an edge, however long that edge is" {
+  size = each(2.0, 2000.0)
+  for (depth, is_clear) in [(0.9e-6, true), (1.1e-6, false)] {
+    spike = [point(1.0, depth), point(0.0, -5.0), point(2.0, -5.0)]
+    expect are_apart(square(0.0, 0.0, size), spike) == is_clear
+  }
+}
+
+test "shapes overlap if they cross with no corner inside, or if one holds the other" {
+  bar: List<Point> = [point(-5.0, 4.0), point(15.0, 4.0), point(15.0, 6.0), point(-5.0, 6.0)]
+  for other in [bar, square(4.0, 4.0, 1.0), square(0.0, 0.0, 10.0)] {
+    expect not are_apart(square(0.0, 0.0, 10.0), other)
+    expect not are_apart(other, square(0.0, 0.0, 10.0))
+  }
 }
 
 test "a polygon with a notch doesn't contain the notch" {

@@ -1,4 +1,6 @@
-import ./cut { Opening, Side, Slant, slab_width }
+import random
+import ./cut { Opening, Slant, slab_width }
+import ./drawn { drawn_cut, drawn_glacier, shared_area }
 import ./geometry { edges, point }
 
 pub fn test_slab(cuts: Size = 6, forks: Size = 2) -> Slab {
@@ -86,8 +88,16 @@ fn play(edit glacier: Glacier, move: Move) {
 fn area(polygon: [Point]) -> F64 { edges(polygon).sum(edge => edge.from.cross(edge.to)) / 2.0 }
 
 test "the sections are convex, and add up to the whole slab" (moves: List<Move>) {
-  glacier = played(test_slab(), moves)
+  expect_whole_slab(played(test_slab(), moves))
+}
 
+test "so are the sections between cuts that are packed close together" (seed: u32) {
+  var dice = random.new(seed)
+  positions = List.filled_by(40, _ => 70 + dice.below(861))
+  expect_whole_slab(drawn_glacier(edit dice, test_slab(), positions, 30))
+}
+
+fn expect_whole_slab(glacier: Glacier) {
   // Rounding off the snout takes a triangle of 96 and a trapezoid of 168 from each corner.
   whole = 1000.0 * slab_width - 2.0 * (96.0 + 168.0)
   expect glacier.sections.sum(section => area(section.corners)).is_near(whole, 1e-6)
@@ -110,4 +120,36 @@ test "no point is in two sections" (moves: List<Move>) {
       }
     }
   }
+}
+
+// The cuts are mostly from one side, so that the ice curls round onto itself.
+test "cuts are refused for overlap just when two of their sections would share some area" (
+  seed: u32,
+) {
+  var dice = random.new(seed), cuts = List<Cut>()
+  slab = test_slab(cuts: 99, forks: 99)
+  for position in 200..800 by 10 {
+    side = if dice.chance(0.9) { Side.left } else { Side.right }
+    longer = cuts + [Cut { ..drawn_cut(edit dice, position, 90), side }]
+    refusal = refusal_for(slab, longer)
+    if refusal == :crowded { continue }
+    expect (refusal == :overlap) == (most_shared(lay_out(slab.head, slab.length, longer)) > 1e-7)
+    if refusal is none { cuts = longer }
+  }
+}
+
+fn refusal_for(slab: Slab, cuts: [Cut]) -> Refusal? {
+  _ = Glacier(slab, cuts) catch refusal { return refusal }
+  none
+}
+
+fn most_shared(sections: [Section]) -> F64 {
+  var most = 0.0
+  for later, section in sections {
+    for other in sections[..later] {
+      most = max(most, shared_area(other.corners, section.corners))
+    }
+  }
+
+  most
 }
