@@ -1,9 +1,11 @@
 // Shapes and glaciers that are drawn by dice, and a plain way to measure where shapes overlap.
 // Nothing here uses the geometry that it's there to check.
 import random { Rng }
-import ./cut { Cut, Fork, Side }
+import ./cut { Cut, Fork, Knob, Side }
 import ./geometry { Point, point }
 import ./glacier { Allowance, Glacier, Slab }
+import ./level { Level }
+import ./levels { level_at, levels }
 
 // Twice the area of a triangle, which is positive if its corners go clockwise on the screen.
 pub fn turning(a: Point, b: Point, c: Point) -> F64 {
@@ -81,6 +83,23 @@ pub fn drawn_glacier(edit dice: Rng, slab: Slab, positions: [Int], widest: Int) 
   var glacier = Glacier.uncut(Slab { ..slab, allowance: Allowance { cuts: 99, forks: 99 } })
   for position in positions {
     _ = glacier.add(drawn_cut(edit dice, position, widest)) catch _ { continue }
+  }
+
+  glacier
+}
+
+// This is one of the valleys made by hand as often as it's an uncharted one.
+pub fn drawn_level(edit dice: Rng) -> Level {
+  level_at(1 + dice.below(if dice.chance(0.5) { levels.size } else { 9999 }))
+}
+
+// Moves a few of the solution's knobs a little, so that the ice only just fits or only just
+// doesn't.
+pub fn near_solution(edit dice: Rng, level: Level) -> Glacier {
+  var glacier = Glacier(level.slab, level.solution)
+  for _ in 0..3 {
+    (index, knob) = (dice.below(glacier.cuts.size), Knob.all[dice.below(Knob.all.size)])
+    _ = glacier.adjust(index, knob, glacier.cuts[index].get(knob) + dice.below(17) - 8)
   }
 
   glacier

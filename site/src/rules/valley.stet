@@ -2,6 +2,7 @@
 import math { pi, tau }
 import ./geometry { Point, Segment, contains, edges, middle, point }
 import ./glacier { Glacier }
+import ./section { Section }
 
 // A stretch of the valley's course, which turns evenly by `turn` degrees clockwise. Its floor
 // widens or narrows along it, to `width` at its end.
@@ -86,10 +87,25 @@ pub data Contact { scrapes: List<Segment>, aground: List<Size> }
 
 pub fn Contact.is_clear(self) -> Bool { @aground.is_empty() }
 
+// Some edge of the rock runs under the section, or else all of it is on rock, as its middle is.
+pub spec fn Valley.grounds(self, section: Section) -> Bool {
+  @is_rock(middle(section.corners))
+    or any edge in @rock_edges() { edge.clipped_to(edges(section.corners)) is not none }
+}
+
+fn Valley.rock_edges(self) -> List<Segment> { edges(@floor) + @pillars.flat_map(it => edges(it)) }
+
 pub fn Valley.contact_with(self, glacier: Glacier) -> Contact {
-  rock_edges = edges(@floor) + @pillars.flat_map(pillar => edges(pillar))
+  claim every i, section in glacier.sections { result.aground.has(i) == @grounds(section) }
+  claim result.is_clear() == every section in glacier.sections { not @grounds(section) }
+
+  rock_edges = @rock_edges()
   var contact = Contact { scrapes: [], aground: [] }
   for index, section in glacier.sections {
+    invariant every i: Size {
+      contact.aground.has(i) == (i < index and @grounds(glacier.sections[i]))
+    }
+
     sides = edges(section.corners)
     scrapes = rock_edges.filter_map(edge => edge.clipped_to(sides))
 
