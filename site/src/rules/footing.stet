@@ -37,8 +37,28 @@ pub fn flag_spot(glacier: Glacier) -> Point {
   point(F64(glacier.slab.length) - end_distance, slab_width / 2.0)
 }
 
+// Each foothold is just where its section puts it, so the gaps between them are the actual ones.
+pub spec fn are_placed(glacier: Glacier, footholds: [Foothold]) -> Bool {
+  every hold in footholds {
+    hold.section < glacier.sections.size
+      and identical(hold.position, glacier.sections[hold.section].pose.place(hold.spot))
+  }
+}
+
+pub spec fn is_camp(hold: Foothold) -> Bool {
+  hold.section == 0 and identical(hold.spot, camp_spot())
+}
+
+pub spec fn is_flag(glacier: Glacier, hold: Foothold) -> Bool {
+  hold.section == glacier.sections.size - 1 and identical(hold.spot, flag_spot(glacier))
+}
+
 // A shortest route only turns at a crevasse or beside a pool, so that's where the footholds are.
 pub fn Ground.new(glacier: Glacier, pools: [Pool]) -> Ground {
+  claim identical(result.pools, pools)
+  claim are_placed(glacier, result.footholds)
+  claim is_camp(result.footholds[camp]) and is_flag(glacier, result.footholds[flag])
+
   ends = [
     foothold(glacier, 0, camp_spot()),
     foothold(glacier, glacier.sections.size - 1, flag_spot(glacier)),
@@ -52,6 +72,8 @@ fn foothold(glacier: Glacier, section: Size, spot: Point, brink: Brink? = none) 
 }
 
 fn along_crevasses(glacier: Glacier, pools: [Pool]) -> List<Foothold> {
+  claim are_placed(glacier, result)
+
   var found = List<Foothold>()
   for index, crevasse in crevasses(glacier) {
     for stretch, firm in firm_stretches(crevasse.line, pools) {
@@ -101,6 +123,8 @@ fn wet_span(line: Segment, pool: Pool) -> (F64, F64)? {
 
 // Each pool gets the corners of a twelve-sided fence round it.
 fn round_pools(glacier: Glacier, pools: [Pool]) -> List<Foothold> {
+  claim are_placed(glacier, result)
+
   var found = List<Foothold>()
   for pool in pools {
     radius = (pool.radius + shore) / (tau / 24.0).cos()

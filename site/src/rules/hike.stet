@@ -1,5 +1,5 @@
 // The hiker's way from the camp to the flag, or else the gaps that stop her.
-import ./footing { Foothold, Ground, camp }
+import ./footing { Foothold, Ground, camp, flag }
 import ./geometry { Point, Segment, distance }
 import ./route { is_route, search, stride }
 
@@ -8,6 +8,14 @@ pub data Hike { is_open: Bool, stops: List<Foothold> }
 
 pub fn plan_hike(ground: Ground) -> Hike {
   claim result.is_open == any route: List<Size> { is_route(ground, stride, route) }
+  claim every stop in result.stops {
+    any hold in ground.footholds { identical(stop, hold) }
+  }
+
+  claim result.stops.size > 0 and identical(result.stops[0], ground.footholds[camp])
+  claim if result.is_open {
+    identical(result.stops[result.stops.size - 1], ground.footholds[flag])
+  }
 
   // The hiker is never sent across a gap that's wider than her stride.
   claim if result.is_open {

@@ -1,10 +1,11 @@
 // One puzzle, and what it takes to solve it.
 import ./cut { Cut, slab_width }
-import ./footing { Ground, Pool }
-import ./geometry { point }
+import ./footing { Foothold, Ground, Pool, are_placed, is_camp, is_flag }
+import ./geometry { Point, distance, point }
 import ./glacier { Allowance, Glacier, Length, Slab }
 import ./hike { Hike, plan_hike }
 import ./pose { Pose }
+import ./route { is_route }
 import ./section { Section }
 import ./valley { Contact, Pillar, Reach, Valley }
 
@@ -43,7 +44,32 @@ pub fn Level.hinted_sections(self, hints: Size) -> List<Section> {
 
 pub data Verdict { contact: Contact, hike: Hike }
 
+// This measures each step by the sections' own poses, and takes no foothold's word for where it is.
+spec fn is_safe_crossing(glacier: Glacier, stops: [Foothold]) -> Bool {
+  stops.size > 0
+    and is_camp(stops[0])
+    and is_flag(glacier, stops[stops.size - 1])
+    and every i in 1..stops.size {
+      (here, there) = (stops[i - 1], stops[i])
+      here.section == there.section
+        or distance(lies_at(glacier, here), lies_at(glacier, there)) <= 10.0
+    }
+}
+
+spec fn lies_at(glacier: Glacier, hold: Foothold) -> Point {
+  glacier.sections[hold.section].pose.place(hold.spot)
+}
+
 pub fn judge(glacier: Glacier, valley: Valley, pools: [Pool]) -> Verdict {
+  spec is_off_rock = every section in glacier.sections { not valley.grounds(section) }
+  spec has_route = any route: List<Size> { is_route(Ground(glacier, pools), 10.0, route) }
+  claim result.contact.is_clear() == is_off_rock and result.hike.is_open == has_route
+  claim result.is_solved() == (is_off_rock and has_route)
+
+  // The route that's shown is on this very ice, and goes all the way without a step over a meter.
+  claim are_placed(glacier, result.hike.stops)
+  claim if result.hike.is_open { is_safe_crossing(glacier, result.hike.stops) }
+
   Verdict { contact: valley.contact_with(glacier), hike: plan_hike(Ground(glacier, pools)) }
 }
 
