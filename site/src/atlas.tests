@@ -62,6 +62,29 @@ test "ice that fits isn't a solution while the hiker is blocked" {
   expect tab.count(css(".arrived")) == 0
 }
 
+test "a way across isn't a solution while the ice is on rock, and nor is ice that only fits" {
+  tab = open_game()
+  make_cut(tab, Cut { side: :left, position: 415, opening: 10 })
+  expect tab.texts(css(".goals .met")) == ["The hiker's widest step is 0.25 m"]
+  expect praise(tab).is_empty()
+  go_to(tab, "Mind the Gap")
+  make_cut(tab, Cut { side: :right, position: 459, opening: 64 })
+  expect tab.texts(css(".goals .met")) == ["The ice fits between the walls"]
+  tab.click("Valleys")
+  expect tab.texts(css(".score"))[..3] == ["Par 1", "Par 2", "Par 2"]
+}
+
+test "undo and redo score the ice that they bring back, and not the ice that they take away" {
+  tab = open_game()
+  go_to(tab, "The Dogleg")
+  play_solution(tab, levels[1].solution)
+  tab.click("Start over")
+  for button in ["Undo", "Redo", "Undo"] { tab.click(button) }
+  while not tab.is_disabled("Undo") { tab.click("Undo") }
+  tab.click("Valleys")
+  expect tab.texts(css(".solved")) == ["2 cuts, par 2"]
+}
+
 test "swinging through the answer doesn't count, unless the ice is left there" {
   tab = open_game()
   cut_first_valley(tab)

@@ -71,7 +71,7 @@ spec fn last_on(side: Side, cut: Cut) -> Int {
   if side == cut.side { cut.position + cut.slant } else { cut.position + (cut.fork?.spread else 0) }
 }
 
-spec fn is_allowed(slab: Slab, cuts: [Cut]) -> Bool {
+pub spec fn is_allowed(slab: Slab, cuts: [Cut]) -> Bool {
   cuts.size <= slab.allowance.cuts
     and count_forks(cuts) <= slab.allowance.forks
     and are_spaced_out(cuts)

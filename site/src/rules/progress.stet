@@ -1,7 +1,7 @@
 // What's kept between visits: the level that's open, and how each one was left.
 import json { Json }
 import ./cut { Cut }
-import ./glacier { Glacier }
+import ./glacier { Glacier, is_allowed }
 import ./level { Level }
 
 // Levels are numbered from 1.
@@ -28,6 +28,20 @@ pub fn Progress.record(edit self, number: Number, cuts: [Cut], is_solved: Bool) 
   claim if not is_solved { @best(number) == (old self).best(number) }
   claim every other: Int { other == number or @best(other) == (old self).best(other) }
 
+  // A solution scores its number of cuts, unless the level has been solved in fewer.
+  claim if is_solved {
+    @best(number) == match (old self).best(number) {
+      some(earlier) if earlier < cuts.size => earlier
+      else => cuts.size
+    }
+  }
+
+  // The level's cuts are kept, and nothing else changes.
+  claim @attempts.get(number)?.cuts == some(cuts) and @current == old @current
+  claim every other: Int {
+    other == number or @attempts.get(other) == (old @attempts).get(other)
+  }
+
   before = @best(number)
   best: Size? = if is_solved { min(cuts.size, before else cuts.size) } else { before }
   @attempts[number] = Attempt { cuts, best }
@@ -36,6 +50,12 @@ pub fn Progress.record(edit self, number: Number, cuts: [Cut], is_solved: Bool) 
 // Saved cuts may have been edited by hand, so they're held to the rules as any others are.
 pub fn Progress.resume(self, number: Number, level: Level) -> Glacier {
   claim identical(result.slab, level.slab)
+  claim result.cuts
+    == if @attempts.get(number) is some(left) and is_allowed(level.slab, left.cuts) {
+      left.cuts
+    } else {
+      []
+    }
 
   attempt = @attempts.get(number) else return Glacier.uncut(level.slab)
   Glacier(level.slab, attempt.cuts) catch _ { Glacier.uncut(level.slab) }
