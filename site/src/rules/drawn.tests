@@ -2,6 +2,7 @@
 // Nothing here uses the geometry that it's there to check.
 import random { Rng }
 import ./cut { Cut, Fork, Knob, Side }
+import ./footing { Pool }
 import ./geometry { Point, point }
 import ./glacier { Allowance, Glacier, Slab }
 import ./level { Level }
@@ -103,4 +104,17 @@ pub fn near_solution(edit dice: Rng, level: Level) -> Glacier {
   }
 
   glacier
+}
+
+// A real valley's lakes, and a glacier whose cuts mostly go through them or beside them.
+pub fn among_lakes(edit dice: Rng) -> (Glacier, List<Pool>) {
+  var level = drawn_level(edit dice)
+  while level.pools.is_empty() { level = drawn_level(edit dice) }
+  positions = List.filled_by(1 + dice.below(8), _ => {
+    pool = level.pools[dice.below(level.pools.size)]
+    pool.center.x.to_int_clamped(80, 1900) + dice.below(121) - 60
+  })
+
+  widest = [15, 30, 60][dice.below(3)]
+  (drawn_glacier(edit dice, level.slab, positions, widest), level.pools)
 }

@@ -84,6 +84,24 @@ fn along_crevasses(glacier: Glacier, pools: [Pool]) -> List<Foothold> {
         found.push(foothold(glacier, crevasse.upper, spot, brink: brink))
         found.push(foothold(glacier, crevasse.lower, spot, brink: brink))
       }
+
+      if crevasse.knob is none { found.extend(across_stem(glacier, crevasse, firm, brink)) }
+    }
+  }
+
+  found
+}
+
+// Other crevasses are narrowest at an end, but the lips of a fork's stem slide past each other. So
+// each end of each lip gets a foothold straight across from it.
+fn across_stem(glacier: Glacier, stem: Crevasse, firm: Segment, brink: Brink) -> List<Foothold> {
+  claim are_placed(glacier, result)
+
+  var found = List<Foothold>()
+  for (near, far) in [(stem.upper, stem.lower), (stem.lower, stem.upper)] {
+    for end in [firm.from, firm.to] {
+      across = glacier.sections[far].pose.spot_at(glacier.sections[near].pose.place(end))
+      found.push(foothold(glacier, far, firm.nearest_to(across), brink: brink))
     }
   }
 

@@ -18,11 +18,13 @@ pub fn Segment.length(self) -> F64 { distance(@from, @to) }
 // Returns the point that's this fraction of the way along.
 pub fn Segment.at(self, fraction: F64) -> Point { @from + (@to - @from) * fraction }
 
-pub fn Segment.distance_to(self, spot: Point) -> F64 {
+pub fn Segment.nearest_to(self, spot: Point) -> Point {
   span = @to - @from
-  if span.length_squared() == 0.0 { return distance(@from, spot) }
-  distance(@at(((spot - @from).dot(span) / span.length_squared()).clamp(0.0, 1.0)), spot)
+  if span.length_squared() == 0.0 { return @from }
+  @at(((spot - @from).dot(span) / span.length_squared()).clamp(0.0, 1.0))
 }
+
+pub fn Segment.distance_to(self, spot: Point) -> F64 { distance(@nearest_to(spot), spot) }
 
 // How far a spot is to the right of the segment's line, which is inward for a polygon's edge.
 pub fn Segment.depth_of(self, spot: Point) -> F64 { (@to - @from).cross(spot - @from) / @length() }

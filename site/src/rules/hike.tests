@@ -1,7 +1,8 @@
-import ./cut { Cut, Opening }
+import ./cut { Cut, Fork, Opening }
 import ./footing { Pool, are_facing, is_firm }
 import ./geometry { contains, point }
 import ./glacier { Glacier, Move, played, test_slab }
+import ./levels { level_at }
 
 fn hike_over(cuts: [Cut], pools: [Pool] = []) -> Hike {
   plan_hike(Ground(Glacier(test_slab(), cuts), pools))
@@ -42,6 +43,16 @@ test "a pool by the hinge sends the hiker to where the gap is wider" {
   pools = [Pool { center: point(300.0, 66.0), radius: 15.5 }]
   expect widths(hike_over([opened(19)], pools: pools)) == [9.9]
   expect not hike_over([opened(20)], pools: pools).is_open
+}
+
+// In The Long Way Down, a lake covers this fork's open branch. Its stem is 55 before the hinge and
+// ends 52 across from it, so it's 55 (1 - cos a) + 52 sin a wide, straight across from that end.
+test "a fork's stem is crossed where it's narrowest, though its lips have slid past each other" {
+  pools = level_at(10).pools
+  cut = Cut { side: :left, position: 511, fork: Fork { spread: 55, opening: 10 } }
+  expect hike_over([cut], pools: pools).is_open and widths(hike_over([cut], pools: pools)) == [9.87]
+  wider = Cut { ..cut, fork: Fork { spread: 55, opening: 11 } }
+  expect not hike_over([wider], pools: pools).is_open
 }
 
 test "every gap that's too wide is found, and the trail ends at the first" {
