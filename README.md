@@ -18,7 +18,8 @@ Ice that's on rock turns red, and a gap that stops the hiker turns yellow. The p
 
 ## What the brief left open
 
-- The hiker can step 1 m. A gap is always narrow at its hinge, so she keeps off the 1.4 m of rubble along each side, where the hinges are, and out of the lakes. A step crosses one crevasse.
+- The hiker can step 1 m. A gap is always narrow at its hinge, so she keeps off the 1.4 m of rubble along each side, where the hinges are, and out of the lakes. She may walk right up to the water, but where she crosses a crevasse she keeps 5 cm from it.
+- A step crosses one crevasse, from lip to lip. It may be slantwise, but not past a lake.
 - A hinge is a point on the slab's edge, and opens by whole degrees, up to 90.
 - Ice may pass over rock while it's being swung. It just can't be left there.
 - A forked cut counts as one cut, and a valley has a separate allowance of forks.

@@ -69,3 +69,13 @@ test "a lake sends the hiker to a wider gap, and only that gap is lit up" {
   expect tab.attribute(css(".blocking"), "points")
     == "430.00,630.00 430.00,550.00 430.00,550.00 470.00,619.28"
 }
+
+test "a gap that's only narrow enough within 5 cm of the water is too wide" {
+  tab = open_game()
+  go_to(tab, "Meltwater")
+  make_cut(tab, Cut { side: :left, position: 590, opening: 13 })
+  expect goals(tab)[2] == "The hiker's widest step is 0.94 m"
+  tab.type("Opening", "14")
+  expect goals(tab)[2] == "1 gap is too wide to step across"
+  expect tab.texts(css(".gap-label")) == ["1.01 m"]
+}

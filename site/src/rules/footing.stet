@@ -11,7 +11,8 @@ pub const rubble_width = 14.0
 // The camp and the flag are this far from the ends of the slab.
 const end_distance = 36.0
 
-// Footholds keep this far from the water, so that a walk from one to the next stays dry.
+// Footholds keep this far from the water, so that a walk from one to the next stays dry. That makes
+// it as near as she can be to the water when she crosses a crevasse.
 const shore = 0.5
 const foothold_spacing = 12.0
 

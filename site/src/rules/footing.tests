@@ -1,4 +1,6 @@
+import random
 import ./cut { Cut }
+import ./drawn { among_lakes }
 import ./glacier { Move, played, test_slab }
 
 const across = Segment { from: point(100.0, 0.0), to: point(100.0, 80.0) }
@@ -26,6 +28,16 @@ test "every foothold is on firm ice, in the section that it names" (moves: List<
   ice = played(test_slab(), moves)
   pools =
     List.filled_by(9, i => Pool { center: point(100.0 * F64(i + 1), 8.0 * F64(i)), radius: 20.0 })
+  expect_firm_footholds(ice, pools)
+}
+
+test "so is every foothold among a real valley's lakes" (seed: u32) {
+  var dice = random.new(seed)
+  (ice, pools) = among_lakes(edit dice)
+  expect_firm_footholds(ice, pools)
+}
+
+fn expect_firm_footholds(ice: Glacier, pools: [Pool]) {
   for hold in Ground(ice, pools).footholds {
     expect is_firm(hold.spot.mix(point(hold.spot.x, 40.0), 1e-9), pools)
     sides = geometry.edges(ice.sections[hold.section].corners)

@@ -1,4 +1,6 @@
+import random
 import ./cut { Cut, Fork, Opening }
+import ./drawn { among_lakes }
 import ./footing { Pool, are_facing, is_firm }
 import ./geometry { contains, point }
 import ./glacier { Glacier, Move, played, test_slab }
@@ -45,6 +47,16 @@ test "a pool by the hinge sends the hiker to where the gap is wider" {
   expect not hike_over([opened(20)], pools: pools).is_open
 }
 
+// In Meltwater, this cut meets the lake 40.89 from its hinge, where 14 degrees makes it 9.97 wide.
+test "she crosses 5 cm from the water, even if the gap is narrow enough at the water's edge" {
+  pools = level_at(6).pools
+  (at_13, at_14) = (Cut { ..opened(13), position: 590 }, Cut { ..opened(14), position: 590 })
+  expect hike_over([at_13], pools: pools).is_open
+    and widths(hike_over([at_13], pools: pools)) == [9.37]
+  expect not hike_over([at_14], pools: pools).is_open
+  expect widths(hike_over([at_14], pools: pools)) == [10.09]
+}
+
 // In The Long Way Down, a lake covers this fork's open branch. Its stem is 55 before the hinge and
 // ends 52 across from it, so it's 55 (1 - cos a) + 52 sin a wide, straight across from that end.
 test "a fork's stem is crossed where it's narrowest, though its lips have slid past each other" {
@@ -86,6 +98,21 @@ test "the hiker never gets her feet wet, or walks on the rubble" (moves: List<Mo
     for step in 0..=50 {
       spot = leg.at(F64(step) / 50.0)
       expect is_firm(spot.mix(point(spot.x, 40.0), 1e-9), scattered_pools)
+    }
+  }
+}
+
+test "among real lakes, her walks stay dry, and her steps keep 5 cm from the water" (seed: u32) {
+  var dice = random.new(seed)
+  (ice, pools) = among_lakes(edit dice)
+  stops = plan_hike(Ground(ice, pools)).stops
+  for i in 1..stops.size {
+    leg = Segment { from: stops[i - 1].spot, to: stops[i].spot }
+    margin = if stops[i - 1].section == stops[i].section { 0.0 } else { 0.5 }
+    for step in 0..=50 {
+      spot = leg.at(F64(step) / 50.0)
+      expect 14.0 - 1e-9 < spot.y < 66.0 + 1e-9
+      expect pools.all(pool => distance(pool.center, spot) > pool.radius + margin - 1e-9)
     }
   }
 }
