@@ -13,7 +13,7 @@ pub view Gaps() {
   for index, crevasse in @all_crevasses key index {
     <polygon
       class="gap"
-      class.blocking={@too_wide.any(step => step.crevasse == index)}
+      class.blocking={game.verdict.hike.blocking.any(it => it == index)}
       points={paths.points(crevasse.gap(game.glacier))}
     />
   }

@@ -50,7 +50,7 @@ fn describe_fit(aground: Int) -> Text {
 
 fn describe_hike(hike: Hike) -> Text {
   if not hike.is_open {
-    return "{hike.blockers().size.with_noun("gap is", "gaps are")} too wide to step across"
+    return "{hike.blocking.size.with_noun("gap is", "gaps are")} too wide to step across"
   }
 
   widest = hike.steps().map(step => step.leap.length()).max() else 0.0

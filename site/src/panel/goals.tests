@@ -79,3 +79,12 @@ test "a gap that's only narrow enough within 5 cm of the water is too wide" {
   expect goals(tab)[2] == "1 gap is too wide to step across"
   expect tab.texts(css(".gap-label")) == ["1.01 m"]
 }
+
+test "of two cuts through one lake, only the one that she can't get across is lit up" {
+  tab = open_game()
+  go_to(tab, "Meltwater")
+  make_cut(tab, Cut { side: :left, position: 840, opening: 20 })
+  make_cut(tab, Cut { side: :right, position: 860, opening: 45 })
+  expect goals(tab)[2] == "1 gap is too wide to step across" and tab.count(css(".gap-label")) == 1
+  expect tab.count(css(".blocking")) == 1 and tab.count(css(".gap + .blocking")) == 1
+}

@@ -108,6 +108,7 @@ pub fn near_solution(edit dice: Rng, level: Level) -> Glacier {
 
 // A real valley's lakes, and a glacier whose cuts mostly go through them or beside them.
 pub fn among_lakes(edit dice: Rng) -> (Glacier, List<Pool>) {
+  if dice.chance(0.3) { return through_one_lake(edit dice) }
   var level = drawn_level(edit dice)
   while level.pools.is_empty() { level = drawn_level(edit dice) }
   positions = List.filled_by(1 + dice.below(8), _ => {
@@ -117,4 +118,19 @@ pub fn among_lakes(edit dice: Rng) -> (Glacier, List<Pool>) {
 
   widest = [15, 30, 60][dice.below(3)]
   (drawn_glacier(edit dice, level.slab, positions, widest), level.pools)
+}
+
+// The lake can wall off the ice between two of these cuts, so that the side on which she crosses
+// one of them decides where she has to cross the next.
+fn through_one_lake(edit dice: Rng) -> (Glacier, List<Pool>) {
+  level = levels[if dice.chance(0.5) { 5 } else { 9 }]
+  pool = level.pools[dice.below(level.pools.size)]
+  first = pool.center.x.to_int_clamped(80, 1900) - dice.below(40)
+  var glacier = drawn_glacier(edit dice, level.slab, [130], 60)
+  for i in 0..2 + dice.below(2) {
+    cut = drawn_cut(edit dice, first + 22 * i, 50)
+    _ = glacier.add(Cut { ..cut, slant: dice.below(5) - 2, fork: none }) catch _ { continue }
+  }
+
+  (glacier, level.pools)
 }

@@ -1,10 +1,12 @@
 import random
+import ./crevasse { crevasses }
 import ./cut { Cut, Fork, Opening }
 import ./drawn { among_lakes }
 import ./footing { Pool, are_facing, is_firm }
 import ./geometry { contains, point }
 import ./glacier { Glacier, Move, played, test_slab }
 import ./levels { level_at }
+import ./survey { Survey }
 
 fn hike_over(cuts: [Cut], pools: [Pool] = []) -> Hike {
   plan_hike(Ground(Glacier(test_slab(), cuts), pools))
@@ -115,6 +117,45 @@ test "among real lakes, her walks stay dry, and her steps keep 5 cm from the wat
       expect pools.all(pool => distance(pool.center, spot) > pool.radius + margin - 1e-9)
     }
   }
+}
+
+test "she'd get through if she could cross just the lit gaps, and not if any one were left out" (
+  seed: u32,
+) {
+  set_time_limit(120s)
+  var dice = random.new(seed)
+  for _ in 0..5 {
+    (ice, pools) = among_lakes(edit dice)
+    (hike, survey, all) = (plan_hike(Ground(ice, pools)), Survey(ice, pools), crevasses(ice))
+    lit = hike.blocking.map(index => (all[index].upper, all[index].lower))
+    expect hike.is_open == survey.is_passable(10.0) and hike.is_open == lit.is_empty()
+    expect survey.is_passable(10.0, bridged: lit)
+    for gap in lit {
+      expect not survey.is_passable(10.0, bridged: lit.filter(it => it != gap))
+    }
+
+    // The page measures the lit gaps by the route's steps, and counts each gap once.
+    expect Set.of(hike.blockers().map(step => step.crevasse)) == Set.of(hike.blocking)
+    expect Set.of(lit).size == lit.size
+  }
+}
+
+// Meltwater's last lake walls off the ice between these cuts. Her narrowest way is along the left,
+// where both are too wide. But on the right, she can step across the first. The second is then
+// crossed beyond the lake, 53.6 from its hinge.
+test "a gap isn't lit if she could cross it elsewhere, once the others were bridged" {
+  cuts = [
+    Cut { side: :left, position: 840, opening: 20 },
+    Cut { side: :right, position: 860, opening: 45 },
+  ]
+
+  hike = hike_over(cuts, pools: level_at(6).pools)
+  expect hike.blocking == [1] and widths(hike) == [4.86, 41.03]
+}
+
+test "if a lake bars the whole slab, she stays in camp and no gap is blamed" {
+  hike = hike_over([opened(60)], pools: [Pool { center: point(600.0, 40.0), radius: 30.0 }])
+  expect not hike.is_open and hike.blocking.is_empty() and hike.trail() == [point(36.0, 40.0)]
 }
 
 test "two wide gaps close together are both blamed, since a step crosses only one" {

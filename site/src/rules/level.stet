@@ -3,9 +3,9 @@ import ./cut { Cut, slab_width }
 import ./footing { Foothold, Ground, Pool, are_placed, is_camp, is_flag }
 import ./geometry { Point, distance, point }
 import ./glacier { Allowance, Glacier, Length, Slab }
-import ./hike { Hike, plan_hike }
+import ./hike { Hike, blames_rightly, has_route, plan_hike }
 import ./pose { Pose }
-import ./route { is_route }
+import ./route { Leeway }
 import ./section { Section }
 import ./valley { Contact, Pillar, Reach, Valley }
 
@@ -62,9 +62,10 @@ spec fn lies_at(glacier: Glacier, hold: Foothold) -> Point {
 
 pub fn judge(glacier: Glacier, valley: Valley, pools: [Pool]) -> Verdict {
   spec is_off_rock = every section in glacier.sections { not valley.grounds(section) }
-  spec has_route = any route: List<Size> { is_route(Ground(glacier, pools), 10.0, route) }
-  claim result.contact.is_clear() == is_off_rock and result.hike.is_open == has_route
-  claim result.is_solved() == (is_off_rock and has_route)
+  spec is_way_open = has_route(Ground(glacier, pools), Leeway { longest_step: 10.0 })
+  claim result.contact.is_clear() == is_off_rock and result.hike.is_open == is_way_open
+  claim result.is_solved() == (is_off_rock and is_way_open)
+  claim blames_rightly(Ground(glacier, pools), result.hike.blocking)
 
   // The route that's shown is on this very ice, and goes all the way without a step over a meter.
   claim are_placed(glacier, result.hike.stops)

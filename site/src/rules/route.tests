@@ -11,7 +11,7 @@ test "among real lakes, she needs just the stride that the actual gaps call for"
     (ice, pools) = among_lakes(edit dice)
     needed = Survey(ice, pools).stride_needed() else panic("a valley's lakes leave a way past")
     ground = Ground(ice, pools)
-    expect search(ground, needed + 1e-6) is not none
-    expect needed < 1e-6 or search(ground, needed - 1e-6) is none
+    expect search(ground, Leeway { longest_step: needed + 1e-6 }) is not none
+    expect needed < 1e-6 or search(ground, Leeway { longest_step: needed - 1e-6 }) is none
   }
 }
