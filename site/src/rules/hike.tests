@@ -203,9 +203,26 @@ fn cell_position(ice: Glacier, column: Int, row: Int) -> Point? {
 test "the hiker gets through when a flood of the whole slab does" (moves: List<Move>) {
   set_time_limit(120s)
   ice = played(test_slab(), moves)
-  if plan_hike(Ground(ice, scattered_pools)).is_open {
-    expect can_flood(ice, stride + 4.0)
+  is_open = plan_hike(Ground(ice, scattered_pools)).is_open
+  expect is_open == Survey(ice, scattered_pools).is_passable(10.0)
+  if is_open {
+    expect can_flood(ice, stride + 4.0) or has_ledge(ice)
   } else {
     expect not can_flood(ice, stride - 2.0)
   }
+}
+
+// She can walk along a ledge between a lip and a pool that's too thin for the flood's cells.
+fn has_ledge(ice: Glacier) -> Bool {
+  crevasses(ice).any(crevasse => {
+    scattered_pools.any(pool => 0.0 <= crevasse.line.distance_to(pool.center) - pool.radius < 2.83)
+  })
+}
+
+// The lip passes 1.78 from the last pool, and she crosses 15.89 from the hinge.
+test "she crosses by the hinge, and gets past a pool on a thin ledge" {
+  cut = Cut { side: :left, position: 809, slant: 43, opening: 20 }
+  hike = hike_over([cut], pools: scattered_pools)
+  expect hike.is_open and widths(hike) == [5.52]
+  expect not can_flood(Glacier(test_slab(), [cut]), stride + 4.0)
 }
