@@ -1,5 +1,5 @@
 // Shapes and glaciers that are drawn by dice, and a plain way to measure where shapes overlap.
-// Nothing here uses the geometry that it's there to check.
+// That measure uses none of the geometry that it's there to check.
 import random { Rng }
 import ./cut { Cut, Fork, Knob, Side }
 import ./footing { Pool }

@@ -133,7 +133,7 @@ test "cuts are refused for overlap just when two of their sections would share s
     longer = cuts + [Cut { ..drawn_cut(edit dice, position, 90), side }]
     refusal = refusal_for(slab, longer)
     if refusal == :crowded { continue }
-    expect (refusal == :overlap) == (most_shared(lay_out(slab.head, slab.length, longer)) > 1e-7)
+    expect (refusal == :overlap) == (most_shared(lay_out(slab.head, slab.length, longer)) > 1e-9)
     if refusal is none { cuts = longer }
   }
 }

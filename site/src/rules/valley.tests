@@ -53,12 +53,12 @@ fn area_on_rock(valley: Valley, corners: [Point]) -> F64 {
   beyond_walls + valley.pillars.sum(pillar => shared_area(pillar, corners))
 }
 
-// The threshold is a thousandth of a square millimeter, which is just above the areas' rounding.
+// The threshold is ten square microns, which is just above the areas' rounding.
 fn expect_true_contact(valley: Valley, ice: Glacier) {
   contact = valley.contact_with(ice)
   on_rock = List
     .filled_by(ice.sections.size, i => i)
-    .filter(i => area_on_rock(valley, ice.sections[i].corners) > 1e-7)
+    .filter(i => area_on_rock(valley, ice.sections[i].corners) > 1e-9)
   expect contact.aground == on_rock and contact.is_clear() == on_rock.is_empty()
 
   rock_edges = ([valley.floor] + valley.pillars).flat_map(outline => edges(outline))
