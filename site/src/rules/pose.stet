@@ -64,4 +64,22 @@ pub proof fn never_stretches(pose: Pose, first: Point, second: Point) {
 
   spec placed = pose.place(second) - pose.place(first)
   claim (placed.length_squared() - (second - first).length_squared()).abs() <= 1e-4
+
+  turning_keeps_distance(pose.pivot, pose.anchor, pose.direction, first, second)
+}
+
+// This takes a pose's parts, which keeps its sine and cosine out of the search.
+proof fn turning_keeps_distance(
+  pivot: Point,
+  anchor: Point,
+  direction: Point,
+  first: Point,
+  second: Point,
+) {
+  require is_in_reach(pivot) and is_in_reach(anchor) and is_unit(direction)
+  require is_in_reach(first) and is_in_reach(second)
+
+  spec placed =
+    (anchor + (second - pivot).rotate(direction)) - (anchor + (first - pivot).rotate(direction))
+  claim (placed.length_squared() - (second - first).length_squared()).abs() <= 1e-4
 }
