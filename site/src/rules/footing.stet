@@ -80,13 +80,9 @@ fn along_crevasses(glacier: Glacier, pools: [Pool]) -> List<Foothold> {
     invariant are_placed(glacier, found)
 
     for stretch, firm in firm_stretches(crevasse.line, pools) {
-      invariant are_placed(glacier, found)
-
       brink = Brink { crevasse: index, stretch }
       gaps = (firm.length() / foothold_spacing).ceil().to_int_clamped(1, 100)
       for step in 0..=gaps {
-        invariant are_placed(glacier, found)
-
         spot = firm.at(F64(step) / F64(gaps))
         found.push(foothold(glacier, crevasse.upper, spot, brink: brink))
         found.push(foothold(glacier, crevasse.lower, spot, brink: brink))

@@ -75,8 +75,6 @@ fn blame(ground: Ground, closest: [Size]) -> (List<Size>, List<Size>) {
 
   var route: List<Size> = closest, blocking = wide_crossings(ground, closest)
   while spare_one(ground, blocking) is some((detour, others)) {
-    invariant is_route(ground, Leeway { bridged: blocking }, route)
-
     (route, blocking) = (detour, others)
   }
 

@@ -33,7 +33,6 @@ pub fn wide_crossings(ground: Ground, route: [Size]) -> List<Size> {
 
   var leeway = Leeway {}
   for i in 1..route.size {
-    invariant identical(leeway.longest_step, stride)
     invariant every j in 1..i { can_move(ground, leeway, route[j - 1], route[j]) }
 
     if can_move(ground, leeway, route[i - 1], route[i]) { continue }
