@@ -24,6 +24,9 @@ tested claim @glacier.slab == @level.slab and @settled.slab == @level.slab
 // The glacier as the last finished move left it. A drag that's called off goes back to this.
 var settled = @glacier
 
+// Each move builds on what's saved, so it can't wipe what another tab has made.
+tested claim @settled.cuts == @progress.resume(@number, @level).cuts
+
 pub var drag: Drag? = none
 pub var history = History<Glacier>.new()
 
