@@ -9,7 +9,7 @@ import ./rules/level { judge }
 import ./rules/levels { level_at }
 import ./rules/progress { Number, Progress }
 
-live saved = storage.slot("progress", Progress {})
+live saved = storage.slot("progress", Progress {}, on.outside_change: follow_other_tab())
 pub live progress = @saved.value
 
 // Another tab may open another level, and this one stays where it is.
@@ -84,12 +84,22 @@ fn save() {
   @saved.change(it => it.record(level_number, cuts, is_solved))
 }
 
+// Takes up the open valley as it's saved. Undo starts afresh, since its steps led to other ice.
+fn resume() {
+  @glacier = @progress.resume(@number, @level)
+  @settled = @glacier
+  @drag = none
+  @history.clear()
+}
+
+fn follow_other_tab() {
+  if @progress.resume(@number, @level).cuts != @settled.cuts { resume() }
+}
+
 pub fn open_level(next: Number) {
   begin_move()
   @number = next
-  @glacier = @progress.resume(next, @level)
-  @settled = @glacier
-  @history.clear()
+  resume()
   @hints = 0
   @saved.change(it => it.current = next)
 }

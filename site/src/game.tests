@@ -1,7 +1,7 @@
 // Nothing that the player makes is lost.
 import random { Rng }
 import test_tabs { BrowserTab, css }
-import ./player { go_to, make_cut, open_game }
+import ./player { cut_first_valley, go_to, make_cut, open_game, point_at, start_drag }
 
 with test_tabs
 
@@ -13,6 +13,36 @@ test "a tab that was left open doesn't wipe the cuts that are made in another" {
   idle.press("control+z")
   busy.reload()
   expect readings(busy) == ["12°", "30.0 m", "square"]
+}
+
+test "another tab's move ends Undo's steps here, but only if it's in the same valley" {
+  (here, there) = (open_game(), open_game())
+  here.click("Add a cut")
+  go_to(there, "The Dogleg")
+  there.click("Add a cut")
+  expect here.is_enabled("Undo")
+  go_to(there, "First Crack")
+  there.click("Other side")
+  expect here.is_disabled("Undo")
+}
+
+test "a drag ends if another tab heals the cut that it holds" {
+  (here, there) = (open_game(), open_game())
+  cut_first_valley(here)
+  start_drag(here, (845.0, 250.0), (845.0, 410.0))
+  there.click("Heal")
+  point_at(here, 845.0, 450.0)
+  here.pointer_up()
+  expect here.is_visible("The slab is whole.")
+}
+
+test "cuts that couldn't be saved outlast another tab's save" {
+  tab = open_game()
+  tab.set_storage_full(true)
+  make_cut(tab, Cut { side: :left, position: 300, opening: 12 })
+  tab.set_storage_full(false)
+  tab.store(:local, "progress", `{"current": 2}`)
+  expect readings(tab) == ["12°", "30.0 m", "square"] and tab.is_enabled("Undo")
 }
 
 type Move = add | fork | switch_sides | heal | swing | start_over | undo | redo
