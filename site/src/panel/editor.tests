@@ -1,4 +1,4 @@
-import test_tabs { BrowserTab, css, wait }
+import test_tabs { BrowserTab, css, open_blank_tab, wait }
 import ../player {
   coaching, cut_first_valley, make_cut, open_game, placement, point_at, start_drag,
 }
@@ -73,6 +73,25 @@ test "a slider's drag is saved even if it ends against a stop" {
   tab.pointer_up()
   tab.reload()
   expect readings(tab)[1] == "79.0 m"
+}
+
+fn open_touch_screen() -> BrowserTab {
+  tab = open_blank_tab()
+  tab.resize(1244, 800)
+  tab.add_touch_screen()
+  tab.visit("/")
+  tab
+}
+
+test "a slider's drag is saved even if the touch is interrupted" {
+  tab = open_touch_screen()
+  tab.click("Add a cut")
+  tab.finger_down("Opening", 8.0, 12.0)
+  for x in [40.0, 80.0, 200.0] { tab.finger_move("Opening", x, 12.0) }
+  tab.cancel_touch()
+  expect readings(tab)[0] == "90°"
+  tab.reload()
+  expect readings(tab)[0] == "90°"
 }
 
 test "a complaint gives way to the good news after a while" {
