@@ -94,6 +94,46 @@ test "a slider's drag is saved even if the touch is interrupted" {
   expect readings(tab)[0] == "90°"
 }
 
+type Ending = mouse_up | finger_up | interrupted
+
+// Escape saves the ice partway, and the browser sees no change in a drag that ends where it began.
+test "however a slider's drag goes and ends, the ice that it leaves is saved" {
+  set_time_limit(120s)
+  (ending, goes_back) = (each(Ending.mouse_up, :finger_up, :interrupted), each(false, true))
+  tab = open_touch_screen()
+  tab.click("Add a cut")
+  if ending == :mouse_up {
+    tab.point_at("Opening", 2.0, 12.0)
+    tab.pointer_down()
+  } else {
+    tab.finger_down("Opening", 2.0, 12.0)
+  }
+
+  slide(tab, ending, [40.0, 80.0])
+  tab.press("escape")
+  slide(tab, ending, if goes_back { [40.0, 1.0] } else { [120.0, 200.0] })
+  match ending {
+    :mouse_up => tab.pointer_up()
+    :finger_up => tab.finger_up()
+    :interrupted => tab.cancel_touch()
+  }
+
+  left = if goes_back { "0°" } else { "90°" }
+  expect readings(tab)[0] == left
+  tab.reload()
+  expect readings(tab)[0] == left
+}
+
+fn slide(tab: BrowserTab, ending: Ending, path: [F64]) {
+  for x in path {
+    if ending == :mouse_up {
+      tab.point_at("Opening", x, 12.0)
+    } else {
+      tab.finger_move("Opening", x, 12.0)
+    }
+  }
+}
+
 test "a complaint gives way to the good news after a while" {
   tab = open_game()
   make_cut(tab, Cut { side: :left, position: 415, opening: 29 })
