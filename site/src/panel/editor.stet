@@ -54,6 +54,7 @@ view Sliders(cut: Cut) {
   </div>
 }
 
+// The browser reports no change if a drag is interrupted, or if it ends where it began.
 view Slider(cut: Cut, knob: Knob, least: Int, most: Int) {
   <label>
     <span>{name_of(knob)}</span>
@@ -66,6 +67,8 @@ view Slider(cut: Cut, knob: Knob, least: Int, most: Int) {
       value={cut.get(knob)}
       on.input={game.adjust(knob, value)}
       on.change={game.settle()}
+      on.pointerup={game.settle()}
+      on.pointercancel={game.settle()}
     />
     <span class="reading">{reading(cut, knob)}</span>
   </label>
