@@ -83,3 +83,12 @@ test "two tabs in one valley show the same ice, whichever of them moves" {
 
   expect ice(open_game()) == ice(tabs[0])
 }
+
+test "Undo still works after choosing the valley that's already open" {
+  tab = open_game()
+  make_cut(tab, Cut { side: :left, position: 300, opening: 12 })
+  tab.click("Start over")
+  go_to(tab, "First Crack")
+  tab.press("control+z")
+  expect readings(tab) == ["12°", "30.0 m", "square"]
+}
