@@ -92,3 +92,39 @@ test "Undo still works after choosing the valley that's already open" {
   tab.press("control+z")
   expect readings(tab) == ["12°", "30.0 m", "square"]
 }
+
+// These leave the ice as it is, and the player in the same valley.
+type Glance = help | atlas | same_valley | hint | first_cut | escape
+
+fn glance(tab: BrowserTab, at: Glance) {
+  match at {
+    :help | :atlas => {
+      tab.click(if at == :help { "How to play" } else { "Valleys" })
+      tab.click("Close")
+    }
+    :same_valley => go_to(tab, "The Serpent")
+    :hint => tab.press("h")
+    :first_cut => if tab.count(css(".reading")) > 0 { tab.click("Cut 1") }
+    :escape => tab.press("escape")
+  }
+}
+
+test "Undo goes back through every move, whatever was looked at in between" {
+  at = Glance.all[each(0..Glance.all.size)]
+  var dice = random.new(Int(at))
+  tab = open_serpent()
+  var seen: List<Text?> = [ice(tab)]
+  for _ in 0..8 {
+    move = drawn_move(edit dice)
+    if move is :undo | :redo { continue }
+    make(tab, move)
+    if ice(tab) != seen[seen.size - 1] { seen.push(ice(tab)) }
+    glance(tab, at)
+  }
+
+  expect seen.size > 2
+  for earlier in seen.reversed() {
+    expect ice(tab) == earlier
+    make(tab, :undo)
+  }
+}
