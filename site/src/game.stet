@@ -98,9 +98,12 @@ fn follow_other_tab() {
 
 pub fn open_level(next: Number) {
   begin_move()
-  @number = next
-  resume()
-  @hints = 0
+  if next != @number {
+    @number = next
+    @hints = 0
+    resume()
+  }
+
   @saved.change(it => it.current = next)
 }
 
