@@ -27,6 +27,17 @@ const right_angle = Cut { side: :left, position: 200, opening: 90 }
 
 expect stroke_cut([right_angle], 300.0, 280.0, 250.0, 280.0) == Cut { side: :left, position: 400 }
 
+test "a flat stroke out of a crevasse doesn't cut the ice behind it" {
+  glacier = Glacier(test_slab(), [Cut { ..right_angle, position: 400 }])
+  stroke = Segment { from: point(425.0, 70.0), to: point(410.0, 100.0) }
+  plan = cut_along(glacier, stroke) else panic("the stroke meets the ice")
+  expect glacier.refusal_of(plan.cut) == :crowded
+}
+
+test "a flat stroke that starts on the ice cuts where it starts" {
+  expect stroke_cut([], 300.0, 64.0, 320.0, 74.0) == Cut { side: :left, position: 318, slant: -90 }
+}
+
 // Drags through each point in turn, with the first cut selected.
 fn dragged(cuts: [Cut], path: [(F64, F64)]) -> (List<Cut>, Refusal?) {
   var glacier = Glacier(test_slab(), cuts), refusal: Refusal? = none
