@@ -1,3 +1,5 @@
+import random
+import ./drawn { drawn_glacier }
 import ./geometry { point }
 import ./glacier { test_slab }
 
@@ -36,6 +38,28 @@ test "a flat stroke out of a crevasse doesn't cut the ice behind it" {
 
 test "a flat stroke that starts on the ice cuts where it starts" {
   expect stroke_cut([], 300.0, 64.0, 320.0, 74.0) == Cut { side: :left, position: 318, slant: -90 }
+}
+
+// The strokes start near a corner, so they come in by every kind of edge, or start on the ice.
+test "a cut is made just where its preview was, and on the stroke that drew it" (seed: u32) {
+  var dice = random.new(seed), made = 0
+  glacier = drawn_glacier(edit dice, test_slab(), List.filled_by(2, _ => 200 + dice.below(600)), 90)
+  corners = glacier.sections.flat_map(section => section.corners)
+  while made < 10 {
+    from = corners[dice.below(corners.size)] + (point(dice.float(), dice.float()) - 0.5) * 300.0
+    stroke = Segment { from, to: from + (point(dice.float(), dice.float()) - 0.5) * 200.0 }
+    plan = cut_along(glacier, stroke) else continue
+    var cut_ice = copy glacier
+    index = cut_ice.add(plan.cut) catch _ { continue }
+    pose = cut_ice.pose_above(index)
+    expect distance(pose.place(plan.cut.mouth()), plan.line.from) < 1e-9
+    expect distance(pose.place(plan.cut.tip()), plan.line.to) < 1e-9
+
+    // A cut's position is rounded to the decimeter.
+    spots = List.filled_by(1001, step => stroke.at(F64(step) / 1000.0))
+    expect spots.any(spot => plan.line.distance_to(spot) < 1.0)
+    made += 1
+  }
 }
 
 // Drags through each point in turn, with the first cut selected.
