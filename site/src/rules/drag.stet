@@ -120,18 +120,21 @@ pub fn cut_along(glacier: Glacier, stroke: Segment) -> Plan? {
   if stroke.length() < shortest_stroke { return none }
   met = glacier.sections.filter_map(section => {
     inside = try stroke.clipped_to(edges(section.corners))
-    (distance(stroke.from, inside.from), section.pose)
+    (inside.from, section.pose)
   })
 
-  (_, pose) = try met.min_by(it => it.0)
+  (entry, pose) = try met.min_by(it => distance(stroke.from, it.0))
   (from, to) = (pose.spot_at(stroke.from), pose.spot_at(stroke.to))
   if (to.x - from.x).abs() * slab_width > (to.y - from.y).abs() * flattest_stroke { return none }
 
   side = if to.y > from.y { Side.left } else { Side.right }
   drift = (to.x - from.x) / (to.y - from.y)
-  mouth = from.x + drift * (side.y - from.y)
   lean = drift * (side.y - side.opposite().y)
   slant = if lean.abs() <= square_enough { 0 } else { rounded(lean).clamp(-most_slant, most_slant) }
+
+  // Whatever its slant has become, the cut goes through the spot where the stroke met the ice.
+  spot = pose.spot_at(entry)
+  mouth = spot.x + F64(slant) * (spot.y - side.y).abs() / slab_width
   cut = Cut { side, position: try Position.of(rounded(mouth) - slant), slant }
   Plan { cut, line: Segment { from: pose.place(cut.mouth()), to: pose.place(cut.tip()) } }
 }
