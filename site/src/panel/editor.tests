@@ -1,6 +1,6 @@
 import test_tabs { BrowserTab, css, open_blank_tab, wait }
 import ../player {
-  coaching, cut_first_valley, make_cut, open_game, placement, point_at, start_drag,
+  coaching, cut_first_valley, go_to, make_cut, open_game, placement, point_at, start_drag,
 }
 import ../rules/cut { Cut }
 
@@ -21,6 +21,23 @@ test "a cut can be made and shaped without a pointer" {
   expect placement(tab, 1) == "translate(545.00,210.00) rotate(-29) translate(-415.00,0.00)"
   tab.click("Heal")
   expect tab.is_visible("The slab is whole.") and tab.is_enabled("Add a cut")
+}
+
+test "Add finds room for a cut when there's none left by the snout" {
+  tab = open_game()
+  go_to(tab, "The Dogleg")
+  make_cut(tab, Cut { side: :left, position: 920 })
+  tab.click("Add a cut")
+  expect tab.texts(css(".tally")) == ["2 of 2 cuts"] and readings(tab)[1] == "90.0 m"
+}
+
+// The Serpent's hints show a fork here, whose wedge is 4 m wide.
+test "Fork makes a narrower wedge where the usual one would crowd another cut" {
+  tab = open_game()
+  go_to(tab, "The Serpent")
+  for position in [466, 511] { make_cut(tab, Cut { side: :right, position }) }
+  tab.click("Fork")
+  expect readings(tab) == ["0°", "0°", "5.0 m", "51.1 m", "square"]
 }
 
 test "a slider that's pushed too far comes back to where the cut stopped" {
