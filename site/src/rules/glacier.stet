@@ -140,18 +140,51 @@ pub fn Glacier.middle_of_mouth(self, cut: Size) -> Point {
   @pose_above(cut).place(mouth).mix(@pose_above(cut + 1).place(mouth), 0.5)
 }
 
+// The rules allow the cut at some place among the others.
+spec fn has_room_for(glacier: Glacier, cut: Cut) -> Bool {
+  any at in 0..=glacier.cuts.size {
+    is_allowed(glacier.slab, glacier.cuts[..at] + [cut] + glacier.cuts[at..])
+  }
+}
+
 // Returns the new cut's index.
 pub fn Glacier.add(edit self, cut: Cut) -> Size {
+  claim succeeds == has_room_for(old self, cut)
   claim identical(@slab, old @slab)
   claim if fails { identical(self, old self) }
   claim if succeeds {
     @cuts == (old @cuts)[..result] + [cut] + (old @cuts)[result..]
   }
 
-  // Cuts that don't cross are in the same order as their midpoints.
-  index = @cuts.count(other => 2 * other.position + other.slant < 2 * cut.position + cut.slant)
+  index = @cuts.count(other => is_above(other, cut))
+  prove every at in 0..=@cuts.size {
+    if are_spaced_out(@cuts[..at] + [cut] + @cuts[at..]) { at == index }
+  } by {
+    has_one_place(@cuts, cut, at)
+  }
+
   self = Glacier(@slab, @cuts[..index] + [cut] + @cuts[index..])
   index
+}
+
+fn is_above(cut: Cut, other: Cut) -> Bool {
+  2 * cut.position + cut.slant < 2 * other.position + other.slant
+}
+
+// Cuts that don't cross are in the same order as their midpoints.
+proof fn has_one_place(cuts: [Cut], cut: Cut, at: Int) {
+  require 0 <= at <= cuts.size
+
+  spec longer = cuts[..at] + [cut] + cuts[at..]
+  claim if are_spaced_out(longer) { cuts.count(other => is_above(other, cut)) == at }
+
+  if are_spaced_out(longer) {
+    prove longer[at] == cut
+    prove every i in 0..at { longer[i] == cuts[i] and is_above(cuts[i], cut) }
+    prove every i in at..cuts.size { longer[i + 1] == cuts[i] and not is_above(cuts[i], cut) }
+    prove cuts[..at].count(other => is_above(other, cut)) == at
+    prove cuts[at..].count(other => is_above(other, cut)) == 0
+  }
 }
 
 // Proposes a square cut halfway between the last cut and the snout, for a player with no pointer.
@@ -173,6 +206,7 @@ pub fn Glacier.remove(edit self, index: Size) {
   claim identical(@slab, old @slab)
   claim if fails { identical(self, old self) }
   claim if succeeds { @cuts == (old @cuts)[..index] + (old @cuts)[index + 1..] }
+  claim succeeds == is_allowed(@slab, (old @cuts)[..index] + (old @cuts)[index + 1..])
 
   self = Glacier(@slab, @cuts[..index] + @cuts[index + 1..])
 }
@@ -184,6 +218,8 @@ pub fn Glacier.replace(edit self, index: Size, cut: Cut) {
   claim if succeeds {
     @cuts == (old @cuts)[..index] + [cut] + (old @cuts)[index + 1..]
   }
+
+  claim succeeds == is_allowed(@slab, (old @cuts)[..index] + [cut] + (old @cuts)[index + 1..])
 
   self = Glacier(@slab, @cuts[..index] + [cut] + @cuts[index + 1..])
 }
