@@ -163,7 +163,7 @@ pub fn change_selected(change: Change) {
   index = @selected else return
   cut = @glacier.cuts[index]
   match change {
-    :toggle_fork => @glacier.replace(index, cut.toggled_fork())
+    :toggle_fork => @glacier.toggle_fork(index)
     :switch_sides => @glacier.replace(index, Cut { ..cut, side: cut.side.opposite() })
     :heal => @glacier.remove(index)
   } catch refusal {

@@ -25,6 +25,7 @@ pub fn Side.opposite(self) -> Side {
 pub const most_slant = 90
 pub const most_opening = 90
 pub const least_spread = 15
+pub const usual_spread = 30
 pub const most_spread = 70
 
 pub type Position = Int where 0 <= it <= 2000
@@ -84,12 +85,12 @@ pub fn Cut.is_between(self, first: Int, last: Int) -> Bool {
 
 // Forks a straight cut, or straightens a forked one. The ice below turns as far as it did, where a
 // single hinge can open that far.
-pub fn Cut.toggled_fork(self) -> Cut {
+pub fn Cut.toggled_fork(self, spread: Spread = usual_spread) -> Cut {
   if @fork is some(fork) {
     return Cut { ..self, opening: min(@opening + fork.opening, most_opening), fork: none }
   }
 
-  Cut { ..self, opening: @opening - @opening / 2, fork: Fork { spread: 30, opening: @opening / 2 } }
+  Cut { ..self, opening: @opening - @opening / 2, fork: Fork { spread, opening: @opening / 2 } }
 }
 
 // The numbers that a player can change on a cut that's already made.

@@ -1,6 +1,6 @@
 // The slab with its cuts. Every change goes through `Glacier.new`, which refuses any that would
 // break a rule.
-import ./cut { Cut, Knob, Side, count_forks }
+import ./cut { Cut, Knob, Position, Side, count_forks, least_spread, usual_spread }
 import ./geometry { Point, are_apart, contains }
 import ./pose { Pose }
 import ./section { Section, is_joined, is_parted_by, lay_out }
@@ -189,12 +189,18 @@ proof fn has_one_place(cuts: [Cut], cut: Cut, at: Int) {
 
 // Proposes a square cut halfway between the last cut and the snout, for a player with no pointer.
 pub fn Glacier.spare_cut(self) -> Cut {
+  claim if any position: Position { has_room_for(self, Cut { side: :left, position }) } {
+    has_room_for(self, result)
+  }
+
   last = @cuts.last().map(cut => max(cut.span_on(:left).1, cut.span_on(:right).1)) else head_room
   Cut { side: :left, position: (last + @slab.length - snout_room) / 2 }
 }
 
 // Says why a cut couldn't be added, without adding it.
 pub fn Glacier.refusal_of(self, cut: Cut) -> Refusal? {
+  claim (result is none) == has_room_for(self, cut)
+
   var trial = copy self
   _ = trial.add(cut) catch refusal { return refusal }
   none
@@ -211,6 +217,11 @@ pub fn Glacier.remove(edit self, index: Size) {
   self = Glacier(@slab, @cuts[..index] + @cuts[index + 1..])
 }
 
+spec fn can_replace(glacier: Glacier, index: Size, cut: Cut) -> Bool {
+  index < glacier.cuts.size
+    and is_allowed(glacier.slab, glacier.cuts[..index] + [cut] + glacier.cuts[index + 1..])
+}
+
 pub fn Glacier.replace(edit self, index: Size, cut: Cut) {
   require index < @cuts.size
   claim identical(@slab, old @slab)
@@ -219,9 +230,21 @@ pub fn Glacier.replace(edit self, index: Size, cut: Cut) {
     @cuts == (old @cuts)[..index] + [cut] + (old @cuts)[index + 1..]
   }
 
-  claim succeeds == is_allowed(@slab, (old @cuts)[..index] + [cut] + (old @cuts)[index + 1..])
+  claim succeeds == can_replace(old self, index, cut)
 
   self = Glacier(@slab, @cuts[..index] + [cut] + @cuts[index + 1..])
+}
+
+// Forks a straight cut, or straightens a forked one.
+pub fn Glacier.toggle_fork(edit self, index: Size) {
+  require index < @cuts.size
+  claim identical(@slab, old @slab)
+  claim if fails { identical(self, old self) }
+  claim succeeds == any spread in least_spread..=usual_spread {
+    can_replace(old self, index, (old @cuts)[index].toggled_fork(spread: spread))
+  }
+
+  @replace(index, @cuts[index].toggled_fork())
 }
 
 // Moves a knob toward a value one notch at a time, so that ice can't jump through other ice. If
