@@ -187,14 +187,40 @@ proof fn has_one_place(cuts: [Cut], cut: Cut, at: Int) {
   }
 }
 
-// Proposes a square cut halfway between the last cut and the snout, for a player with no pointer.
+// Proposes a square cut for a player with no pointer. It's halfway between the last cut and the
+// snout, or as near to there as there's room.
 pub fn Glacier.spare_cut(self) -> Cut {
   claim if any position: Position { has_room_for(self, Cut { side: :left, position }) } {
     has_room_for(self, result)
   }
 
   last = @cuts.last().map(cut => max(cut.span_on(:left).1, cut.span_on(:right).1)) else head_room
-  Cut { side: :left, position: (last + @slab.length - snout_room) / 2 }
+  halfway = (last + @slab.length - snout_room) / 2
+  squares = List.filled_by(@slab.length, position => Cut { side: :left, position })
+  nearest_first = squares.sorted_by(cut => (cut.position - halfway).abs())
+  prove every position: Position {
+    square = Cut { side: :left, position }
+    if position < @slab.length { squares[position] == square and nearest_first.has(square) }
+  }
+
+  prove every cut: Cut {
+    if has_room_for(self, cut) { cut.position < @slab.length }
+  } by {
+    is_on_slab(self, cut)
+  }
+
+  nearest_first.first_where(cut => @refusal_of(cut) is none) else squares[halfway]
+}
+
+proof fn is_on_slab(glacier: Glacier, cut: Cut) {
+  claim if has_room_for(glacier, cut) { cut.position < glacier.slab.length }
+
+  prove every at in 0..=glacier.cuts.size {
+    longer = glacier.cuts[..at] + [cut] + glacier.cuts[at..]
+    longer[at] == cut
+      and (not are_clear_of_ends(longer, glacier.slab.length)
+        or last_on(cut.side.opposite(), cut) < glacier.slab.length)
+  }
 }
 
 // Says why a cut couldn't be added, without adding it.
@@ -235,7 +261,7 @@ pub fn Glacier.replace(edit self, index: Size, cut: Cut) {
   self = Glacier(@slab, @cuts[..index] + [cut] + @cuts[index + 1..])
 }
 
-// Forks a straight cut, or straightens a forked one.
+// Forks a straight cut, or straightens a forked one. A wedge is as near to the usual width as fits.
 pub fn Glacier.toggle_fork(edit self, index: Size) {
   require index < @cuts.size
   claim identical(@slab, old @slab)
@@ -244,7 +270,13 @@ pub fn Glacier.toggle_fork(edit self, index: Size) {
     can_replace(old self, index, (old @cuts)[index].toggled_fork(spread: spread))
   }
 
-  @replace(index, @cuts[index].toggled_fork())
+  cut = @cuts[index]
+  for spread in reverse least_spread + 1..=usual_spread {
+    @replace(index, cut.toggled_fork(spread: spread)) catch _ { continue }
+    return
+  }
+
+  @replace(index, cut.toggled_fork(spread: least_spread))
 }
 
 // Moves a knob toward a value one notch at a time, so that ice can't jump through other ice. If
