@@ -279,12 +279,34 @@ pub fn Glacier.toggle_fork(edit self, index: Size) {
   @replace(index, cut.toggled_fork(spread: least_spread))
 }
 
+spec fn differ_only_in(before: [Cut], after: [Cut], index: Size, knob: Knob) -> Bool {
+  before.size == after.size and every i, cut in before {
+    after[i].side == cut.side and every other: Knob {
+      (i == index and other == knob) or after[i].get(other) == cut.get(other)
+    }
+  }
+}
+
 // Moves a knob toward a value one notch at a time, so that ice can't jump through other ice. If
 // something stops it short, it stays there, and this returns the reason.
 pub fn Glacier.adjust(edit self, index: Size, knob: Knob, target: Int) -> Refusal? {
   require index < @cuts.size
   claim identical(@slab, old @slab) and @cuts.size == old @cuts.size
   claim (result is none) == (@cuts[index].get(knob) == target)
+
+  // Nothing else moves, and the knob never goes the wrong way or too far.
+  spec start = (old @cuts)[index].get(knob)
+  claim differ_only_in(old @cuts, @cuts, index, knob)
+  claim min(start, target) <= @cuts[index].get(knob) <= max(start, target)
+
+  // It only stops short if one more notch would be out of range, or break a rule.
+  claim if result is not none {
+    reached = @cuts[index].get(knob)
+    notch = if reached < target { 1 } else { -1 }
+    every cut: Cut {
+      @cuts[index].with_knob(knob, reached + notch) != cut or not can_replace(self, index, cut)
+    }
+  }
 
   while @cuts[index].get(knob) != target {
     value = @cuts[index].get(knob)
@@ -302,7 +324,9 @@ pub fn Glacier.adjust(edit self, index: Size, knob: Knob, target: Int) -> Refusa
 // Swings the ice below a cut, until the cut is open by `target` degrees in all. A fork's two hinges
 // take turns, so that they end up as even as they can.
 pub fn Glacier.swing(edit self, index: Size, target: Int) -> Refusal? {
+  require index < @cuts.size
   claim identical(@slab, old @slab) and @cuts.size == old @cuts.size
+  claim (result is none) == (@cuts[index].total_opening() == target)
 
   while @cuts[index].total_opening() != target {
     cut = @cuts[index]
