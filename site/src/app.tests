@@ -1,4 +1,4 @@
-import test_tabs { css, open_tab }
+import test_tabs { css, open_blank_tab, open_tab }
 
 with test_tabs
 
@@ -18,6 +18,15 @@ test "the help opens and closes, and its keys don't reach the ice behind it" {
   tab.press("c")
   tab.press("escape")
   expect tab.count(css("dialog")) == 0 and tab.count(css(".section")) == 1
+}
+
+test "in a tall window, the map doesn't hide a button that Shift+Tab comes back to" {
+  tab = open_blank_tab()
+  tab.resize(900, 1000)
+  tab.visit("/")
+  tab.focus("Hint")
+  while not tab.is_focused("Valleys") { tab.press("shift+tab") }
+  expect not tab.bounding_box("Valleys").overlaps(tab.bounding_box(css(".stage")))
 }
 
 test "nothing panics or hangs, whatever is pressed" {
