@@ -29,6 +29,24 @@ test "in a tall window, the map doesn't hide a button that Shift+Tab comes back 
   expect not tab.bounding_box("Valleys").overlaps(tab.bounding_box(css(".stage")))
 }
 
+test "each of the panel's controls is in sight when it has the focus, in a window of any shape" {
+  set_time_limit(120s)
+  (width, height) = each((900, 1000), (390, 700), (1244, 800), (740, 340))
+  tab = open_blank_tab()
+  tab.resize(width, height)
+  tab.visit("/")
+  tab.press("c")
+  tab.focus("Valleys")
+  for (key, last) in [("tab", "Hint"), ("shift+tab", "Valleys")] {
+    while not tab.is_focused(last) {
+      tab.press(key)
+      control = tab.bounding_box(css("aside :focus"))
+      expect not control.overlaps(tab.bounding_box(css(".stage")))
+      expect 0.0 <= control.y + control.height / 2.0 <= F64(height)
+    }
+  }
+}
+
 test "nothing panics or hangs, whatever is pressed" {
   set_time_limit(120s)
   open_tab("/").run_random_steps(100)
