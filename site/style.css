@@ -49,9 +49,11 @@
 /* On a tall screen the map stays in sight while the panel scrolls, and the coach is below it. */
 .game.tall { display: block; height: auto; min-height: 100dvh; }
 .tall .stage { position: sticky; top: 0; z-index: 1; height: 70svh; }
-.tall /* The terrain runs on past the map's edges, to fill a stage of any shape. */
-.stage > svg { height: calc(100% - 3rem); }
+.tall .stage > svg { height: calc(100% - 3rem); }
 .tall .overlay { inset: auto 0 0; justify-items: stretch; }
+
+/* A control that gets the focus is scrolled out from under the map. */
+:root:has(.tall) { scroll-padding-top: calc(70svh + 0.5rem); }
 
 @media (max-height: 500px) {
   .overlay { inset: auto 0.5rem 0.4rem; }
