@@ -83,3 +83,26 @@ proof fn turning_keeps_distance(
     (anchor + (second - pivot).rotate(direction)) - (anchor + (first - pivot).rotate(direction))
   claim (placed.length_squared() - (second - first).length_squared()).abs() <= 1e-4
 }
+
+// The slab's length lies along its heading, and its width a quarter turn clockwise from that, to a
+// tenth of a micron. So a pose can't ignore its heading, or turn the ice the wrong way.
+pub proof fn lies_on_its_heading(pose: Pose, spot: Point) {
+  require is_in_reach(spot)
+
+  spec radians = F64(pose.heading).to_radians()
+  claim is_turned(spot - pose.pivot, pose.place(spot) - pose.anchor, radians.cos(), radians.sin())
+
+  turning_follows_direction(pose.pivot, pose.anchor, pose.direction, spot)
+}
+
+spec fn is_turned(before: Point, after: Point, cos: F64, sin: F64) -> Bool {
+  (after.x - (before.x * cos - before.y * sin)).abs() <= 1e-6
+    and (after.y - (before.x * sin + before.y * cos)).abs() <= 1e-6
+}
+
+proof fn turning_follows_direction(pivot: Point, anchor: Point, direction: Point, spot: Point) {
+  require is_in_reach(pivot) and is_in_reach(anchor) and is_unit(direction) and is_in_reach(spot)
+
+  spec placed = anchor + (spot - pivot).rotate(direction)
+  claim is_turned(spot - pivot, placed - anchor, direction.x, direction.y)
+}
