@@ -8,7 +8,7 @@ import ./rules/level { Level, map_height, map_width }
 import ./rules/levels { level_at, levels }
 import ./rules/progress { Number }
 
-// The uncharted valleys have no end, so two show at first, and one more as each is solved.
+// The uncharted valleys have no end, so two show at first, and one more when the last is solved.
 pub view Atlas(on.close) {
   <dialog.Dialog class="atlas" aria-label="Valleys" on.close={on.close()}>
     <header>

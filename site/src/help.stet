@@ -35,7 +35,7 @@ pub view Help(on.close) {
     </div>
     <p>
       "The hiker can step 1 m. She keeps out of the lakes and off the gray rubble, so she can't cross at a hinge. "
-      "Gaps that stop her turn yellow."
+      "She takes that step at least 5 cm from any water. Gaps that stop her turn yellow."
     </p>
     <div class="wide-only"><shortcuts.Sheet commands={keys.commands}/></div>
   </dialog.Dialog>

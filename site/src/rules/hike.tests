@@ -153,6 +153,14 @@ test "a gap isn't lit if she could cross it elsewhere, once the others were brid
   expect hike.blocking == [1] and widths(hike) == [4.86, 41.03]
 }
 
+// Meltwater's last lake begins at 835. She crosses these cuts on opposite sides of the slab, so she
+// has to get between the first one's lip and the water.
+test "she gets past a lake that a lip just touches, and not one that it runs through" {
+  (position, is_open) = each((834, true), (835, true), (836, false))
+  cuts = [Cut { ..opened(35), position }, Cut { side: :right, position: 860, opening: 35 }]
+  expect hike_over(cuts, pools: level_at(6).pools).is_open == is_open
+}
+
 test "if a lake bars the whole slab, she stays in camp and no gap is blamed" {
   hike = hike_over([opened(60)], pools: [Pool { center: point(600.0, 40.0), radius: 30.0 }])
   expect not hike.is_open and hike.blocking.is_empty() and hike.trail() == [point(36.0, 40.0)]
