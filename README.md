@@ -14,7 +14,15 @@ It's written in Stet, whose pages are experimental, and has only been tried in C
 - **Slide** a cut by its hinge, and **slant** it by its diamond. A slant aims the gap, and makes it wider.
 - **Fork** a cut, where the valley allows it, to free a wedge with two hinges.
 
-Ice that's on rock turns red, and a gap that stops the hiker turns yellow. The panel's buttons and sliders make every move without a pointer, and it has undo and hints. Each valley's cuts and best score are kept in the browser.
+Ice that's on rock turns red, and a gap that stops the hiker turns yellow. The panel's buttons and sliders can shape the ice without a pointer, and it has undo and hints. Add cuts halfway between the last cut and the snout, or as near to there as there's room. Fork makes a 6 m wedge, or a narrower one if that's all that fits.
+
+Each valley's cuts and best score are kept in the browser. Two tabs in one valley show the same ice. Undo starts afresh on a reload, in another valley, and when another tab moves this one's ice.
+
+## Questions for the owner
+
+- **Should a ledge have a least width?** The hiker gets past a lake that a crevasse just touches, on ice of no width. In Meltwater, cut from the left at 83.5 m and from the right at 86.0 m, and open both by 35°: the way is open, and at 83.6 m it isn't. She could instead keep 5 cm from the water when she walks, as she does when she steps.
+- **Should she step from the water's very edge?** Her 5 cm can light a gap that's under 1 m there. In Meltwater, a cut from the left at 59.0 m that's open by 14° is 0.997 m wide at the water, and blocks her at 1.01 m. Without the margin, such a gap would be open.
+- **Should a damaged save be read in part?** If one saved value can't be read, such as an opening of 91°, every valley starts afresh, with no score and no message. The old text is kept in the browser, as "progress.unread". The page never writes such a value itself. It could instead drop just that valley.
 
 ## What the brief left open
 
@@ -35,16 +43,16 @@ The rules are in site/src/rules, which has no page in it. The page's ice is a `G
 - **Cuts stay 2 m apart along both sides, and 7 m from the ends.** That the sections are then convex, and add up to the whole slab, is only tested.
 - **Sections never stretch.** One turn and shift places all of a section's corners, and that keeps the square of any distance on the slab to within a square millimeter. It rests on checks, made each time, that the sine and cosine give a unit vector, and that the hinge is within a kilometer.
 - **Hinges stay joined.** Each section shares a corner with the one above, and both put it at exactly the same place. The head of the slab never moves.
-- **The sections follow the cuts.** Each hinge is where its cut ends, and the ice below it is turned by that cut's opening, away from the mouth. The mouth is a corner of the sections on both sides. Their other corners, such as the point of a wedge, are only tested, and so is that a positive turn is clockwise on the screen.
+- **The sections follow the cuts.** Each hinge is where its cut ends, and the ice below it is turned by that cut's opening, away from the mouth. Each section lies at the angle that those turns add up to, to a tenth of a micron. The mouth is a corner of the sections on both sides. Their other corners, such as the point of a wedge, are only tested, and so is that the page draws them there.
 - **Sections never overlap.** This is checked on every change, and what's proved is that no glacier escapes the check: of any two sections, one has an edge with all of the other outside it, to a tenth of a micron. That the check is right is only tested.
 
 These are proved too:
 
-- **Refusals.** A list of cuts makes a glacier just when it keeps the allowance and the spacing, and passes the overlap check. A cut, a fork or a healing that's refused leaves the glacier as it was.
+- **Refusals.** A list of cuts makes a glacier just when it keeps the allowance and the spacing, and passes the overlap check. A cut, a fork or a healing is refused only if it would break one of those, and then leaves the glacier as it was. Add finds a place if a square cut fits anywhere, and Fork succeeds if a wedge of 3 m to 6 m fits. A slider changes only its own number, never past its target, and stops short only where one more notch would be out of range or refused. Which cut a stroke asks for, and how a swing is shared between a fork's hinges, is only tested.
 - **The route.** The way is open just when there's a route through the footholds, and each foothold is where its section puts it. An open route goes from the camp to the flag, and no step on it is over 1 m, measured on the ice as it lies. That the footholds are on firm ice, that a step's two are on the lips of one crevasse, that a walk is dry, and that there are enough of them to find every way across, is only tested.
 - **The highlight.** If she's blocked, there's a route through the footholds once she can cross the lit crevasses, and there's none if any one of those is left out. Nothing is lit if the way is open, or if she'd have no route even with every gap crossed. That no valley's lakes bar her like that is only tested.
 - **Winning.** A valley is solved just when every section passes the check for rock, and the way is open. That the check is right is only tested.
-- **Scores.** Recording a solution sets the best score to its number of cuts, unless there's a lower one. Nothing else that's recorded changes a score, and no other valley's record is touched. Saved cuts come back if they keep the rules. That the page records the ice that it shows, with that ice's verdict, is only tested.
+- **Scores.** Recording a solution sets the best score to its number of cuts, unless there's a lower one. Nothing else that's recorded changes a score, and no other valley's record is touched. If the save can be read, its cuts come back just when they keep the rules. That the page records the ice that it shows, with that ice's verdict, and follows another tab's moves, is only tested.
 
 The proofs are about calls that return, so they don't rule out a panic or an endless loop.
 
@@ -55,6 +63,7 @@ The rest is **only tested**, mostly on glaciers that are drawn at random:
 - Two shapes are called apart just when they share no area, and cuts are refused for overlap just when two sections would share some.
 - A section is called aground just when some of its area is on a wall or a pillar. No valley's walls cross each other.
 - A swing stops where the ice meets itself.
+- A cut is made where its preview was, and on the stroke that drew it.
 - Each valley made by hand can be solved on the page, and each generated one passes the same test as it's made.
 - All that the page draws and says, and its gestures, keys, undo and saving.
 
