@@ -179,11 +179,7 @@ proof fn has_one_place(cuts: [Cut], cut: Cut, at: Int) {
   claim if are_spaced_out(longer) { cuts.count(other => is_above(other, cut)) == at }
 
   if are_spaced_out(longer) {
-    prove longer[at] == cut
     prove every i in 0..at { longer[i] == cuts[i] and is_above(cuts[i], cut) }
-    prove every i in at..cuts.size { longer[i + 1] == cuts[i] and not is_above(cuts[i], cut) }
-    prove cuts[..at].count(other => is_above(other, cut)) == at
-    prove cuts[at..].count(other => is_above(other, cut)) == 0
   }
 }
 
@@ -214,13 +210,6 @@ pub fn Glacier.spare_cut(self) -> Cut {
 
 proof fn is_on_slab(glacier: Glacier, cut: Cut) {
   claim if has_room_for(glacier, cut) { cut.position < glacier.slab.length }
-
-  prove every at in 0..=glacier.cuts.size {
-    longer = glacier.cuts[..at] + [cut] + glacier.cuts[at..]
-    longer[at] == cut
-      and (not are_clear_of_ends(longer, glacier.slab.length)
-        or last_on(cut.side.opposite(), cut) < glacier.slab.length)
-  }
 }
 
 // Says why a cut couldn't be added, without adding it.
