@@ -113,6 +113,14 @@ pub fn Cut.with_knob(self, knob: Knob, value: Int) -> Cut? {
     every other: Knob { other == knob or cut.get(other) == @get(other) }
   }
 
+  claim (result is not none) == match knob {
+    :position => 0 <= value <= 2000
+    :slant => -90 <= value <= 90
+    :opening => 0 <= value <= 90
+    :spread => @is_forked() and 15 <= value <= 70
+    :second_opening => @is_forked() and 0 <= value <= 90
+  }
+
   match knob {
     :position => Cut { ..self, position: try Position.of(value) }
     :slant => Cut { ..self, slant: try Slant.of(value) }

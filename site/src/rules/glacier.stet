@@ -255,8 +255,13 @@ pub fn Glacier.toggle_fork(edit self, index: Size) {
   require index < @cuts.size
   claim identical(@slab, old @slab)
   claim if fails { identical(self, old self) }
-  claim succeeds == any spread in least_spread..=usual_spread {
+  claim succeeds == any spread in 15..=30 {
     can_replace(old self, index, (old @cuts)[index].toggled_fork(spread: spread))
+  }
+
+  claim if succeeds {
+    @cuts == (old @cuts)[..index] + [@cuts[index]] + (old @cuts)[index + 1..]
+      and @cuts[index].is_forked() != (old @cuts)[index].is_forked()
   }
 
   cut = @cuts[index]
