@@ -31,7 +31,7 @@ test "in a tall window, the map doesn't hide a button that Shift+Tab comes back 
 
 test "each of the panel's controls is in sight when it has the focus, in a window of any shape" {
   set_time_limit(120s)
-  (width, height) = each((900, 1000), (390, 700), (1244, 800), (740, 340))
+  (width, height) = each((900, 1000), (390, 700), (1244, 800), (740, 340), (560, 540), (683, 684))
   tab = open_blank_tab()
   tab.resize(width, height)
   tab.visit("/")

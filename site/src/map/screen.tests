@@ -1,6 +1,6 @@
 // The map, in windows of many shapes. All of this is measured on the screen, in pixels.
 import test_tabs { BoundingBox, BrowserTab, css, open_blank_tab }
-import ../player { coaching }
+import ../player { coaching, placement }
 
 with test_tabs
 
@@ -69,4 +69,36 @@ test "a wide window has the panel beside the map, and on a phone the ice flows d
   expect tab.bounding_box(css("aside")).x == tab.bounding_box(css(".stage")).width
   tab.resize(390, 664)
   expect pixels_across(tab) >= 27.0 and slab(tab).height > slab(tab).width
+}
+
+// The slab is never narrower than if the 344 pixel panel were beside the map in every wide window,
+// and the map were turned, in 70% of the height less the coach's 48, in every tall one.
+fn least_across(width: F64, height: F64) -> F64 {
+  usual = if width < height {
+    min(width / 10.0, (0.7 * height - 48.0) / 15.0)
+  } else {
+    min((width - 344.0) / 15.0, height / 10.0)
+  }
+
+  if width >= 683.0 and height >= 650.0 { return max(usual, 40.0) }
+  if width >= 560.0 and height >= 540.0 { max(usual, 32.0) } else { usual }
+}
+
+test "a window of any shape shows the whole map, big enough and framed, and cuts where it's told" {
+  set_time_limit(120s)
+  width = each(560, 683, 925, 943, 944, 2300, 320, 470)
+  tab = open_window(width, 800)
+  for height in [188, 320, 540, 650, 783, 925, 944, 1400] {
+    tab.resize(width, height)
+
+    // The browser lays out in 64ths of a pixel.
+    expect pixels_across(tab) >= least_across(F64(width), F64(height)) - 0.01
+    expect mountains_fill_frame(tab) or 2 * max(width, height) > 5 * min(width, height)
+    board = tab.bounding_box(css(".board"))
+    expect board.x >= 0.0 and board.x + board.width <= F64(width)
+    expect board.y >= 0.0 and board.y + board.height <= F64(height)
+    drag_on_slab(tab, (30.0, 11.0), (30.0, 3.0))
+    expect placement(tab, 1) == "translate(430.00,210.00) rotate(0) translate(-300.00,0.00)"
+    tab.press("backspace")
+  }
 }
