@@ -18,6 +18,12 @@ Ice that's on rock turns red, and a gap that stops the hiker turns yellow. The p
 
 Each valley's cuts and best score are kept in the browser. Two tabs in one valley show the same ice. Undo starts afresh on a reload, in another valley, and when another tab moves this one's ice.
 
+## The window
+
+The panel is beside the map in a wide window. In a tall one it's below the map, which is turned so that the ice flows down. If that would leave the slab under 40 pixels wide, and an unturned map above the panel would be bigger, the page uses that instead. A window that's 1.4 times as tall as it's wide always has the turned map.
+
+At the browser's usual size of text, the slab is at least 32 pixels wide in any window of at least 560 × 540, and 40 in any of at least 683 × 650. The whole map is in sight, and the mountains fill its frame, unless the window is very thin or under 100 pixels on a side.
+
 ## Questions for the owner
 
 - **Should a ledge have a least width?** The hiker gets past a lake that a crevasse just touches, on ice of no width. In Meltwater, cut from the left at 83.5 m and from the right at 86.0 m, and open both by 35°: the way is open, and at 83.6 m it isn't. She could instead keep 5 cm from the water when she walks, as she does when she steps.
@@ -53,6 +59,7 @@ These are proved too:
 - **The highlight.** If she's blocked, there's a route through the footholds once she can cross the lit crevasses, and there's none if any one of those is left out. Nothing is lit if the way is open, or if she'd have no route even with every gap crossed. That no valley's lakes bar her like that is only tested.
 - **Winning.** A valley is solved just when every section passes the check for rock, and the way is open. That the check is right is only tested.
 - **Scores.** Recording a solution sets the best score to its number of cuts, unless there's a lower one. Nothing else that's recorded changes a score, and no other valley's record is touched. If the save can be read, its cuts come back just when they keep the rules. That the page records the ice that it shows, with that ice's verdict, and follows another tab's moves, is only tested.
+- **The slab's size.** The layout that's picked has room for those 32 and 40 pixels, and never for fewer than the usual one for a wide or a tall window. That the style sheet gives the map that room, and that the mountains fill it, is only tested, in some 70 windows.
 
 The proofs are about calls that return, so they don't rule out a panic or an endless loop.
 
@@ -63,7 +70,7 @@ The rest is **only tested**, mostly on glaciers that are drawn at random:
 - Two shapes are called apart just when they share no area, and cuts are refused for overlap just when two sections would share some.
 - A section is called aground just when some of its area is on a wall or a pillar. No valley's walls cross each other.
 - A swing stops where the ice meets itself.
-- A cut is made where its preview was, and on the stroke that drew it.
+- A cut is made where its preview was, and on the stroke that drew it, in windows of many shapes.
 - Each valley made by hand can be solved on the page, and each generated one passes the same test as it's made.
 - All that the page draws and says, and its gestures, keys, undo and saving.
 
@@ -76,7 +83,7 @@ To check it all, run `stet prove --thorough` and `stet test --thorough --scripts
 | rules/ | Cuts, sections, the glacier, valleys, the hiker's route, levels, and what a drag means |
 | rules/drawn.tests, rules/survey.tests | The tests' random glaciers, their measure of shared area, and their survey of the gaps |
 | game.stet | The level that's open, and the moves |
-| map/ | The SVG map |
+| map/ | The SVG map, and how it's fitted to the window |
 | panel/ | The goals, the selected cut's sliders and the toolbar |
 
 It uses Stet's look, icons, dialog, tabs, tooltips, shortcuts and undo. It leaves out extra/zoomable, because a drag there pans the picture, and here a drag has to cut. It leaves out toasts too, since a refusal has to show for as long as a drag is pushing against it, so that goes in the line over the map.

@@ -13,6 +13,7 @@
   background: var(--night);
 }
 
+/* src/map/layout.stet picks the layout, and has to know the room that each leaves for the map. */
 .game {
   --secondary: #262e4d;
   --accent: #323c62;
@@ -46,14 +47,14 @@
   pointer-events: none;
 }
 
-/* On a tall screen the map stays in sight while the panel scrolls, and the coach is below it. */
-.game.tall { display: block; height: auto; min-height: 100dvh; }
-.tall .stage { position: sticky; top: 0; z-index: 1; height: 70svh; }
-.tall .stage > svg { height: calc(100% - 3rem); }
-.tall .overlay { inset: auto 0 0; justify-items: stretch; }
+/* Stacked, the map stays in sight while the panel scrolls, and the coach is below it. */
+.game.stacked { display: block; height: auto; min-height: 100dvh; }
+.stacked .stage { position: sticky; top: 0; z-index: 1; height: 70svh; }
+.stacked .stage > svg { height: calc(100% - 3rem); }
+.stacked .overlay { inset: auto 0 0; justify-items: stretch; }
 
 /* A control that gets the focus is scrolled out from under the map. */
-:root:has(.tall) { scroll-padding-top: calc(70svh + 0.5rem); }
+:root:has(.stacked) { scroll-padding-top: calc(70svh + 0.5rem); }
 
 @media (max-height: 500px) {
   .overlay { inset: auto 0.5rem 0.4rem; }

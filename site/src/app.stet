@@ -8,7 +8,7 @@ import ./map/screen
 import ./panel/panel { Panel }
 
 view Page() {
-  <main class="game dark" class.tall={screen.camera == :tall} on.keydown={keys.press(event)}>
+  <main class="game dark" class.stacked={screen.layout.is_stacked} on.keydown={keys.press(event)}>
     <div class="stage">
       <ValleyMap/>
       <div class="overlay"><Coach/></div>

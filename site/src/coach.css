@@ -16,7 +16,7 @@
 
 .problem { border-color: var(--rock-alarm); color: #ffd3d7; }
 
-:global(.tall) .coach {
+:global(.stacked) .coach {
   display: grid;
   place-content: center;
   min-height: 3rem;

@@ -16,6 +16,15 @@ pub fn Camera.transform(self) -> Text {
 // Pixels to each unit of the map, in a frame of this size. The whole map shows, in the middle.
 pub fn Camera.scale(self, frame: Point) -> F64 { min(frame.x / @width, frame.y / @height) }
 
+// How far such a frame sees past the map's ends, and past its sides.
+pub fn Camera.margin(self, frame: Point) -> Point {
+  seen = (frame / @scale(frame) - point(@width, @height)) / 2.0
+  if self == :tall { point(seen.y, seen.x) } else { seen }
+}
+
+expect Camera.wide.margin(point(800.0, 400.0)) == point(200.0, 0.0)
+expect Camera.tall.margin(point(800.0, 600.0)) == point(0.0, 400.0)
+
 pub fn Camera.position_at(self, pixel: Point, frame: Point) -> Point {
   seen = (pixel - frame / 2.0) / @scale(frame) + point(@width, @height) / 2.0
   if self == :tall { point(seen.y, map_height - seen.x) } else { seen }

@@ -6,8 +6,22 @@ import ./paths
 
 const cell = 44.0
 
-// The mesh runs this far past the map, to fill a window of another shape.
-const overhang = 440.0
+// How many cells the mesh runs past the map's ends, and past its sides.
+pub data Overhang { columns: Int, rows: Int }
+
+// The least is enough for most windows, so resizing one seldom makes a new mesh. The most is for a
+// frame that's too thin to show a map, whose margin has no end.
+const least_overhang = 10
+const most_overhang = 120
+
+// The mesh's edge is ragged, so it runs half a cell further than the margin.
+pub fn Overhang.covering(margin: Point) -> Overhang {
+  cells = (margin / cell + 0.5).map(F64.ceil)
+  Overhang {
+    columns: cells.x.to_int_clamped(least_overhang, most_overhang),
+    rows: cells.y.to_int_clamped(least_overhang, most_overhang),
+  }
+}
 
 const highest = 210.0
 const bands = 12
@@ -23,8 +37,8 @@ pub table Light | shadow: Vec3<F64> | slopes: Vec3<F64>   | summits: Vec3<F64> {
 // All the triangles of one color, which keeps the number of elements small.
 pub data Facets { color: Vec3<F64>, path: Text }
 
-pub fn mountains(stream: [Point], light: Light) -> List<Facets> {
-  mesh = grid(stream)
+pub fn mountains(stream: [Point], light: Light, overhang: Overhang) -> List<Facets> {
+  mesh = grid(stream, overhang)
   var by_tone = Map<(Int, Int), Text>()
   for row in 1..mesh.size {
     for column in 1..mesh[row].size {
@@ -45,11 +59,11 @@ pub fn mountains(stream: [Point], light: Light) -> List<Facets> {
   by_tone.map((tone, path) => Facets { color: color(light, tone.0, tone.1), path })
 }
 
-fn grid(stream: [Point]) -> List<List<Vec3<F64>>> {
-  rows = ((map_height + 2.0 * overhang) / cell).to_int_clamped(0, 100) + 2
-  columns = ((map_width + 2.0 * overhang) / cell).to_int_clamped(0, 100) + 2
+fn grid(stream: [Point], overhang: Overhang) -> List<List<Vec3<F64>>> {
+  rows = (map_height / cell).to_int_clamped(0, 100) + 2 + 2 * overhang.rows
+  columns = (map_width / cell).to_int_clamped(0, 100) + 2 + 2 * overhang.columns
   List.filled_by(rows, row => List.filled_by(columns, column => {
-    regular = point(F64(column), F64(row)) * cell - overhang
+    regular = point(F64(column - overhang.columns), F64(row - overhang.rows)) * cell
     at = regular + (point(noise(regular), noise(regular + 7.0)) - 0.5) * (0.75 * cell)
     Vec3.of(at, height(at, stream))
   }))

@@ -1,18 +1,16 @@
-// The camera that suits the window, and a way to keep things upright under it.
-import ../rules/geometry { Point }
-import ./camera { Camera }
+// The layout that suits the window, and a way to keep things upright under its camera.
+import ../rules/geometry { Point, point }
+import ./layout { layout_for }
 
-pub var camera = suitable_camera()
-
-fn suitable_camera() -> Camera {
-  (width, height) = Window.size()
-  if width < height { :tall } else { :wide }
-}
+var size = Window.size()
+pub live layout = layout_for(@size.0, @size.1)
+pub live camera = @layout.camera
+pub live margin = @camera.margin(@layout.frame(point(F64(@size.0), F64(@size.1))))
 
 task follow_window {
   loop {
     await Window.wait_for(["resize"])
-    @camera = suitable_camera()
+    @size = Window.size()
   }
 }
 

@@ -2,11 +2,12 @@
 import ../rules/geometry { Point, point }
 import ../rules/valley { Valley }
 import ./paths
-import ./relief { Light }
+import ./relief { Light, Overhang }
 import ./screen
 
 pub view Terrain(valley: Valley, light: Light) {
-  live facets = relief.mountains(valley.stream, light)
+  live overhang = Overhang.covering(screen.margin)
+  live facets = relief.mountains(valley.stream, light, @overhang)
   live floor = paths.polygon(valley.floor)
 
   <svg class="terrain" viewBox={screen.camera.view_box()} aria-hidden="true">
