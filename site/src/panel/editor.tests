@@ -151,6 +151,46 @@ fn slide(tab: BrowserTab, ending: Ending, path: [F64]) {
   }
 }
 
+// The thumb is 16 pixels wide, and its middle runs from 0 to 90 degrees.
+fn point_at_opening(tab: BrowserTab, degrees: F64) {
+  tab.point_at("Opening", 8.0 + (tab.bounding_box("Opening").width - 16.0) * degrees / 90.0, 12.0)
+}
+
+fn open_by_ten_degrees() -> BrowserTab {
+  tab = open_game()
+  cut_first_valley(tab)
+  tab.type("Opening", "10")
+  tab
+}
+
+test "Escape calls off a slider's drag, even one that had solved the valley" {
+  tab = open_by_ten_degrees()
+  point_at_opening(tab, 10.0)
+  tab.pointer_down()
+  point_at_opening(tab, 29.0)
+  expect readings(tab)[0] == "29°"
+  tab.press("escape")
+  point_at_opening(tab, 60.0)
+  tab.pointer_up()
+  expect readings(tab)[0] == "10°" and tab.value("Opening") == "10"
+  tab.click("Valleys")
+  expect tab.texts(css(".score"))[0] == "Par 1"
+  tab.click("Close")
+  tab.click("Undo")
+  expect readings(tab)[0] == "0°"
+  tab.click("Redo")
+  expect readings(tab)[0] == "10°"
+  tab.reload()
+  expect readings(tab)[0] == "10°"
+}
+
+test "Escape leaves alone what the arrow keys have done" {
+  tab = open_by_ten_degrees()
+  tab.focus("Opening")
+  for key in ["right", "right", "escape"] { tab.press(key) }
+  expect readings(tab)[0] == "12°"
+}
+
 test "a complaint gives way to the good news after a while" {
   tab = open_game()
   make_cut(tab, Cut { side: :left, position: 415, opening: 29 })
