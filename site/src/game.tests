@@ -1,7 +1,10 @@
-// Nothing that the player makes is lost.
+// Nothing that the player makes is lost, and nothing that they call off is kept.
 import random { Rng }
 import test_tabs { BrowserTab, css }
-import ./player { cut_first_valley, go_to, make_cut, open_game, point_at, start_drag }
+import ./rules/cut { Fork }
+import ./player {
+  cut_first_valley, go_to, make_cut, open_game, open_touch_screen, point_at, start_drag,
+}
 
 with test_tabs
 
@@ -126,5 +129,74 @@ test "Undo goes back through every move, whatever was looked at in between" {
   for earlier in seen.reversed() {
     expect ice(tab) == earlier
     make(tab, :undo)
+  }
+}
+
+// Where a drag starts, where it is when Escape may be pressed, and where it ends.
+data Gesture { target: Text, path: [(F64, F64); 3] }
+
+// The Horseshoe has a cut at 30 m and a fork at 60 m, which is selected. These drag each slider,
+// the first cut's hinge, the ice below it and the fork's diamond, and draw a third cut.
+fn gestures() -> List<Gesture> {
+  ["Opening", "2nd opening", "Wedge", "Position", "Slant"].map(slider => Gesture {
+    target: slider,
+    path: [(30.0, 12.0), (55.0, 12.0), (100.0, 12.0)],
+  })
+    + [
+      Gesture { target: css(".board"), path: [(430.0, 260.0), (400.0, 260.0), (370.0, 260.0)] },
+      Gesture { target: css(".board"), path: [(600.0, 220.0), (600.0, 260.0), (600.0, 300.0)] },
+      Gesture { target: css(".board"), path: [(730.0, 164.0), (760.0, 164.0), (790.0, 164.0)] },
+      Gesture { target: css(".board"), path: [(950.0, 130.0), (950.0, 200.0), (950.0, 240.0)] },
+    ]
+}
+
+fn perform(tab: BrowserTab, gesture: Gesture, is_touch: Bool, calls_off: Bool = false) {
+  for step, (x, y) in gesture.path {
+    if step == 2 and calls_off { tab.press("escape") }
+    if not is_touch {
+      tab.point_at(gesture.target, x, y)
+      if step == 0 { tab.pointer_down() }
+    } else if step == 0 {
+      tab.finger_down(gesture.target, x, y)
+    } else {
+      tab.finger_move(gesture.target, x, y)
+    }
+  }
+
+  if is_touch { tab.finger_up() } else { tab.pointer_up() }
+}
+
+// The screen's text has each slider's value, and says which cut is selected.
+fn traces(tab: BrowserTab) -> (Text, Text?, Text?) {
+  (tab.screen(), ice(tab), tab.stored(:local, "progress"))
+}
+
+test "any drag that's called off leaves no trace, and the next one works as usual" {
+  set_time_limit(120s)
+  is_touch = each(false, true)
+  tab = if is_touch { open_touch_screen() } else { open_game() }
+  go_to(tab, "The Horseshoe")
+  make_cut(tab, Cut { side: :left, position: 300 })
+  make_cut(tab, Cut { side: :left, position: 600, fork: Fork { spread: 30 } })
+  for gesture in gestures() {
+    still = ice(tab)
+    perform(tab, gesture, is_touch)
+    moved = ice(tab)
+    expect moved != still
+    make(tab, :undo)
+    tab.click("Cut 2")
+
+    before = traces(tab)
+    perform(tab, gesture, is_touch, calls_off: true)
+    expect traces(tab) == before
+    make(tab, :redo)
+    expect ice(tab) == moved
+    make(tab, :undo)
+
+    perform(tab, gesture, is_touch)
+    expect ice(tab) == moved
+    make(tab, :undo)
+    expect ice(tab) == still
+    tab.click("Cut 2")
   }
 }

@@ -10,6 +10,14 @@ pub fn open_game() -> BrowserTab {
   tab
 }
 
+pub fn open_touch_screen() -> BrowserTab {
+  tab = open_blank_tab()
+  tab.resize(1244, 800)
+  tab.add_touch_screen()
+  tab.visit("/")
+  tab
+}
+
 pub fn point_at(tab: BrowserTab, x: F64, y: F64) { tab.point_at(css(".board"), x, y) }
 
 pub fn start_drag(tab: BrowserTab, from: (F64, F64), to: (F64, F64)) {

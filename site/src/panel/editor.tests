@@ -1,6 +1,6 @@
-import test_tabs { BrowserTab, css, open_blank_tab, wait }
+import test_tabs { BrowserTab, css, wait }
 import ../player {
-  coaching, cut_first_valley, go_to, make_cut, open_game, placement, point_at, start_drag,
+  coaching, cut_first_valley, go_to, make_cut, open_game, open_touch_screen, placement, point_at, start_drag,
 }
 import ../rules/cut { Cut }
 
@@ -90,14 +90,6 @@ test "a slider's drag is saved even if it ends against a stop" {
   tab.pointer_up()
   tab.reload()
   expect readings(tab)[1] == "79.0 m"
-}
-
-fn open_touch_screen() -> BrowserTab {
-  tab = open_blank_tab()
-  tab.resize(1244, 800)
-  tab.add_touch_screen()
-  tab.visit("/")
-  tab
 }
 
 test "a slider's drag is saved even if the touch is interrupted" {
