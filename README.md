@@ -16,6 +16,8 @@ It's written in Stet, whose pages are experimental, and has only been tried in C
 
 Ice that's on rock turns red, and a gap that stops the hiker turns yellow. The panel's buttons and sliders can shape the ice without a pointer, and it has undo and hints. Add cuts halfway between the last cut and the snout, or as near to there as there's room. Fork makes a 6 m wedge, or a narrower one if that's all that fits.
 
+Escape calls off a drag, on the map or on a slider. The ice, the selected cut, Undo, Redo and the score are as they were before it, and the rest of that drag does nothing. A change by the arrow keys is a finished move, and a key that makes a move in the middle of a drag finishes what's been dragged so far. An interrupted touch is called off on the map, and kept on a slider.
+
 Each valley's cuts and best score are kept in the browser. Two tabs in one valley show the same ice. Undo starts afresh on a reload, in another valley, and when another tab moves this one's ice.
 
 ## The window

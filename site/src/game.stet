@@ -28,15 +28,22 @@ var settled = @glacier
 tested claim @settled.cuts == @progress.resume(@number, @level).cuts
 
 pub var drag: Drag? = none
+
+// The browser goes on dragging a slider that's been called off, so a slider watches this count.
+pub var cancellations = 0
+
 pub var history = History<Glacier>.new()
 
 // Whenever there are cuts, one is selected, even if the one that was chosen has since gone.
 var chosen: Size = 0
 
+// A cut that's being dragged is selected meanwhile, and is chosen unless the drag is called off.
+live held: Size? = @drag?.cut()
+
 pub live selected: Size? = if @glacier.cuts.is_empty() {
   none
 } else {
-  min(@chosen, @glacier.cuts.size - 1)
+  min(@held else @chosen, @glacier.cuts.size - 1)
 }
 
 // Why the latest move was refused, or stopped short.
@@ -72,6 +79,7 @@ task forget_refusal {
 // Finishes whatever move is under way, as one step for Undo. Every other move begins with this, so
 // a drag never outlives the cut that it holds.
 pub fn settle() {
+  @chosen = @held else @chosen
   @drag = none
   if @glacier.cuts == @settled.cuts { return }
   @history.record(@settled)
@@ -114,9 +122,7 @@ fn begin_move() {
 
 pub fn press(at: Point, reach: F64) {
   begin_move()
-  begun = Drag.begin(@glacier, @selected, at, reach)
-  @chosen = begun.cut() else @chosen
-  @drag = begun
+  @drag = Drag.begin(@glacier, @selected, at, reach)
 }
 
 pub fn move(to: Point) {
@@ -127,8 +133,11 @@ pub fn release() {
   if @planned is some(plan) { add_cut(plan.cut) } else { settle() }
 }
 
+// Calls off whatever drag is under way, on the map or on a slider.
 pub fn cancel_drag() {
-  if @drag is not none { @glacier = @settled }
+  @glacier = @settled
+  @drag = none
+  @cancellations += 1
   begin_move()
 }
 

@@ -56,6 +56,15 @@ view Sliders(cut: Cut) {
 
 // The browser reports no change if a drag is interrupted, or if it ends where it began.
 view Slider(cut: Cut, knob: Knob, least: Int, most: Int) {
+  // While a pointer holds the slider, this is the count of cancellations from when it took hold.
+  var held_since: Int? = none
+  live is_called_off = @held_since is some(count) and count != game.cancellations
+
+  fn let_go() {
+    @held_since = none
+    game.settle()
+  }
+
   <label>
     <span>{name_of(knob)}</span>
     <input
@@ -65,10 +74,11 @@ view Slider(cut: Cut, knob: Knob, least: Int, most: Int) {
       min={least}
       max={most}
       value={cut.get(knob)}
-      on.input={game.adjust(knob, value)}
+      on.pointerdown={if event.button == 0 { @held_since = game.cancellations }}
+      on.input={if not @is_called_off { game.adjust(knob, value) }}
       on.change={game.settle()}
-      on.pointerup={game.settle()}
-      on.pointercancel={game.settle()}
+      on.pointerup={let_go()}
+      on.pointercancel={let_go()}
     />
     <span class="reading">{reading(cut, knob)}</span>
   </label>

@@ -1,6 +1,7 @@
 import test_tabs { BrowserTab, css, wait }
 import ../player {
-  coaching, cut_first_valley, go_to, make_cut, open_game, open_touch_screen, placement, point_at, start_drag,
+  coaching, cut_first_valley, go_to, make_cut, open_game, open_touch_screen, placement, point_at,
+  start_drag,
 }
 import ../rules/cut { Cut }
 
@@ -105,7 +106,8 @@ test "a slider's drag is saved even if the touch is interrupted" {
 
 type Ending = mouse_up | finger_up | interrupted
 
-// Escape saves the ice partway, and the browser sees no change in a drag that ends where it began.
+// Another move saves the ice partway, and the browser sees no change in a drag that ends where it
+// began.
 test "however a slider's drag goes and ends, the ice that it leaves is saved" {
   set_time_limit(120s)
   (ending, goes_back) = (each(Ending.mouse_up, :finger_up, :interrupted), each(false, true))
@@ -119,7 +121,7 @@ test "however a slider's drag goes and ends, the ice that it leaves is saved" {
   }
 
   slide(tab, ending, [40.0, 80.0])
-  tab.press("escape")
+  tab.press("s")
   slide(tab, ending, if goes_back { [40.0, 1.0] } else { [120.0, 200.0] })
   match ending {
     :mouse_up => tab.pointer_up()
@@ -181,6 +183,39 @@ test "Escape leaves alone what the arrow keys have done" {
   tab.focus("Opening")
   for key in ["right", "right", "escape"] { tab.press(key) }
   expect readings(tab)[0] == "12°"
+}
+
+type Lapse = mouse_far_away | finger_still | interrupted | other_move | healed
+
+test "however a called-off drag ends, it changes nothing, and the arrow keys then work" {
+  set_time_limit(120s)
+  lapse = Lapse.all[each(0..Lapse.all.size)]
+  tab = open_touch_screen()
+  make_cut(tab, Cut { side: :left, position: 415, opening: 10 })
+  if lapse is :finger_still | :interrupted {
+    tab.finger_down("Opening", 80.0, 12.0)
+  } else {
+    tab.point_at("Opening", 80.0, 12.0)
+    tab.pointer_down()
+  }
+
+  tab.press("escape")
+  if lapse == :other_move { tab.press("s") }
+  if lapse == :healed { tab.press("backspace") }
+  match lapse {
+    :finger_still => tab.finger_up()
+    :interrupted => tab.cancel_touch()
+    else => {
+      point_at(tab, 100.0, 700.0)
+      tab.pointer_up()
+    }
+  }
+
+  if lapse == :healed { tab.press("control+z") }
+  expect readings(tab)[0] == "10°" and tab.value("Opening") == "10"
+  tab.press_in("Opening", "right")
+  tab.press("escape")
+  expect readings(tab)[0] == "11°"
 }
 
 test "a complaint gives way to the good news after a while" {
