@@ -1,0 +1,85 @@
+// A damaged save is read in part.
+import test_tabs { BrowserTab, css }
+import ./player { coaching, go_to, open_game, play_solution }
+import ./rules/levels { levels }
+
+with test_tabs
+
+const notice = "Some saved progress couldn't be read."
+
+// The first three valleys, solved on par, with Mind the Gap open.
+const sound = `{"current":3,"attempts":[`
+  + `[1,{"cuts":[{"side":"left","position":415,"slant":0,"opening":29}],"best":1}],`
+  + `[2,{"cuts":[{"side":"left","position":298,"slant":0,"opening":38},`
+  + `{"side":"right","position":598,"slant":0,"opening":37}],"best":2}],`
+  + `[3,{"cuts":[{"side":"right","position":441,"slant":0,"opening":28},`
+  + `{"side":"right","position":478,"slant":0,"opening":38}],"best":2}]]}`
+
+const all_scores: List<Text> = ["1 cut, par 1", "2 cuts, par 2", "2 cuts, par 2"]
+
+fn open_with(save: Str) -> BrowserTab {
+  tab = open_game()
+  tab.store(:local, "progress", save, is_heard: false)
+  tab.reload()
+  tab
+}
+
+fn valley(tab: BrowserTab) -> Text { tab.texts(css("h2")).join("") }
+
+fn scores(tab: BrowserTab) -> List<Text> {
+  tab.click("Valleys")
+  found = tab.texts(css(".score"))
+  tab.click("Close")
+  found[..3]
+}
+
+fn cuts_in_each(tab: BrowserTab) -> List<Int> {
+  levels[..3].map(level => {
+    go_to(tab, level.name)
+    tab.count(css(".section")) - 1
+  })
+}
+
+test "a first visit gives no notice, and nor does the save that it makes" {
+  tab = open_game()
+  expect not tab.is_visible(notice)
+  for level in levels[..3] {
+    go_to(tab, level.name)
+    play_solution(tab, level.solution)
+  }
+
+  tab.reload()
+  expect not tab.is_visible(notice) and tab.stored(:local, "progress") == sound
+  expect tab.stored_keys(:local) == ["progress"]
+}
+
+test "an opening of 91 degrees costs just that valley's cuts, and the text is kept aside" {
+  damaged = sound.replace(`"opening":37`, `"opening":91`)
+  tab = open_with(damaged)
+  expect valley(tab) == "Mind the Gap" and coaching(tab).starts_with("Solved on par")
+  expect tab.is_visible(notice) and scores(tab) == all_scores
+  tab.click("Other side")
+  tab.reload()
+  expect not tab.is_visible(notice) and scores(tab) == all_scores
+  expect tab.stored(:local, "progress.unread") == damaged
+  expect cuts_in_each(tab) == [1, 0, 2]
+}
+
+test "a score that can't be read is lost alone, and a bad open valley becomes the first" {
+  word = each(`"two"`, "two")
+  tab = open_with(
+    sound.replace(`37}],"best":2`, `37}],"best":` + word).replace(`"current":3`, `"current":0`)
+  )
+  expect valley(tab) == "First Crack" and coaching(tab).starts_with("Solved on par")
+  expect tab.is_visible(notice) and scores(tab) == ["1 cut, par 1", "Par 2", "2 cuts, par 2"]
+  expect cuts_in_each(tab) == [1, 2, 2]
+}
+
+test "text that's no save at all starts the game afresh, and says so" {
+  text = each("glacier", "", "null", "[1,2]", `{"name":"glacier"}`)
+  tab = open_with(text)
+  expect tab.is_visible(notice) and valley(tab) == "First Crack"
+  expect tab.is_visible("The slab is whole.")
+  tab.click("Add a cut")
+  expect not tab.is_visible(notice) and tab.stored(:local, "progress.unread") == text
+}
