@@ -26,11 +26,22 @@ The panel is beside the map in a wide window. In a tall one it's below the map, 
 
 At the browser's usual size of text, the slab is at least 32 pixels wide in any window of at least 560 × 540, and 40 in any of at least 683 × 650. The whole map is in sight, and the mountains fill its frame, unless the window is very thin or under 100 pixels on a side.
 
+## A damaged save
+
+It's read in part, even if it's no longer JSON:
+
+- A valley whose cuts can't be read opens uncut, and keeps its best score. One whose score can't be read loses just that.
+- A record that can't be read at all is dropped alone.
+- If two records have one valley's number, the one that solves it is kept, or else one with cuts that it allows, or else the first. So a wrong number can oust the record of a valley that wasn't left solved.
+- If the open valley's number can't be read, the game opens in valley 1.
+- Text that's no save at all starts the game afresh.
+
+The page then says "Some saved progress couldn't be read." over the map, until a move or a choice of valley is saved. The damaged text is first kept in the browser as "progress.unread", or as "progress.unread.2" and so on if that's taken. There's no notice for cuts that can be read but break the rules, whose valley opens uncut, or for a field with an unknown name, which is skipped.
+
 ## Questions for the owner
 
 - **Should a ledge have a least width?** The hiker gets past a lake that a crevasse just touches, on ice of no width. In Meltwater, cut from the left at 83.5 m and from the right at 86.0 m, and open both by 35°: the way is open, and at 83.6 m it isn't. She could instead keep 5 cm from the water when she walks, as she does when she steps.
 - **Should she step from the water's very edge?** Her 5 cm can light a gap that's under 1 m there. In Meltwater, a cut from the left at 59.0 m that's open by 14° is 0.997 m wide at the water, and blocks her at 1.01 m. Without the margin, such a gap would be open.
-- **Should a damaged save be read in part?** If one saved value can't be read, such as an opening of 91°, every valley starts afresh, with no score and no message. The old text is kept in the browser, as "progress.unread". The page never writes such a value itself. It could instead drop just that valley.
 
 ## What the brief left open
 
@@ -60,7 +71,7 @@ These are proved too:
 - **The route.** The way is open just when there's a route through the footholds, and each foothold is where its section puts it. An open route goes from the camp to the flag, and no step on it is over 1 m, measured on the ice as it lies. That the footholds are on firm ice, that a step's two are on the lips of one crevasse, that a walk is dry, and that there are enough of them to find every way across, is only tested.
 - **The highlight.** If she's blocked, there's a route through the footholds once she can cross the lit crevasses, and there's none if any one of those is left out. Nothing is lit if the way is open, or if she'd have no route even with every gap crossed. That no valley's lakes bar her like that is only tested.
 - **Winning.** A valley is solved just when every section passes the check for rock, and the way is open. That the check is right is only tested.
-- **Scores.** Recording a solution sets the best score to its number of cuts, unless there's a lower one. Nothing else that's recorded changes a score, and no other valley's record is touched. If the save can be read, its cuts come back just when they keep the rules. That the page records the ice that it shows, with that ice's verdict, and follows another tab's moves, is only tested.
+- **Scores.** Recording a solution sets the best score to its number of cuts, unless there's a lower one. Nothing else that's recorded changes a score, and no other valley's record is touched. Cuts that have been read from the save come back just when they keep the rules. Reading it, whole or in part, is only tested. That the page records the ice that it shows, with that ice's verdict, and follows another tab's moves, is only tested.
 - **The slab's size.** The layout that's picked has room for those 32 and 40 pixels, and never for fewer than the usual one for a wide or a tall window. That the style sheet gives the map that room, and that the mountains fill it, is only tested, in some 70 windows.
 
 The proofs are about calls that return, so they don't rule out a panic or an endless loop.
@@ -73,6 +84,8 @@ The rest is **only tested**, mostly on glaciers that are drawn at random:
 - A section is called aground just when some of its area is on a wall or a pillar. No valley's walls cross each other.
 - A swing stops where the ice meets itself.
 - A cut is made where its preview was, and on the stroke that drew it, in windows of many shapes.
+- A sound save reads back as it was written. Any value in place of one of its parts costs just that part, and no stray or missing bracket, quote or comma in one record costs another valley anything.
+- A drag that's called off leaves no trace, on the map and on each slider, by mouse and by finger.
 - Each valley made by hand can be solved on the page, and each generated one passes the same test as it's made.
 - All that the page draws and says, and its gestures, keys, undo and saving.
 
@@ -82,10 +95,10 @@ To check it all, run `stet prove --thorough` and `stet test --thorough --scripts
 
 | In site/src | |
 |-|-|
-| rules/ | Cuts, sections, the glacier, valleys, the hiker's route, levels, and what a drag means |
+| rules/ | Cuts, sections, the glacier, valleys, the hiker's route, levels, what a drag means, and reading the save |
 | rules/drawn.tests, rules/survey.tests | The tests' random glaciers, their measure of shared area, and their survey of the gaps |
 | game.stet | The level that's open, and the moves |
 | map/ | The SVG map, and how it's fitted to the window |
 | panel/ | The goals, the selected cut's sliders and the toolbar |
 
-It uses Stet's look, icons, dialog, tabs, tooltips, shortcuts and undo. It leaves out extra/zoomable, because a drag there pans the picture, and here a drag has to cut. It leaves out toasts too, since a refusal has to show for as long as a drag is pushing against it, so that goes in the line over the map.
+It uses Stet's look, icons, dialog, tabs, tooltips, shortcuts and undo. It leaves out extra/zoomable, because a drag there pans the picture, and here a drag has to cut. It leaves out toasts too, since a refusal has to show for as long as a drag is pushing against it, so that goes in the line over the map. So does the notice of a damaged save, which stays until the next save, and as a toast would cover the panel's buttons.

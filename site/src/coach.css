@@ -9,6 +9,17 @@
   text-wrap: balance;
 }
 
+.notice {
+  justify-self: center;
+  margin: 0 0 0.4rem;
+  padding: 0.2rem 0.8rem;
+  border: 1px solid var(--gap-alarm);
+  border-radius: 1rem;
+  background: #12172be6;
+  color: var(--gap-alarm);
+  font-size: 0.85rem;
+}
+
 .won { border-color: var(--good); border-radius: 2rem; }
 .victory { display: flex; align-items: center; gap: 0.6rem; color: var(--good); }
 .victory strong { font-family: var(--font-heading); font-size: 1.2em; }

@@ -46,6 +46,9 @@ fn suggest() -> Str {
 pub view Coach() {
   live is_won = game.verdict.is_solved() and game.drag is none
 
+  if game.is_save_damaged {
+    <p class="notice" role="alert">"Some saved progress couldn't be read."</p>
+  }
   <div class="coach" class.problem={@problem is not none} class.won={@is_won} role="status">
     if @problem is some(refusal) {
       {explain(refusal)}

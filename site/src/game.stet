@@ -8,9 +8,28 @@ import ./rules/glacier { Glacier, Refusal }
 import ./rules/level { judge }
 import ./rules/levels { level_at }
 import ./rules/progress { Number, Progress }
+import ./rules/save { read_whole, salvage }
 
-live saved = storage.slot("progress", Progress {}, on.outside_change: follow_other_tab())
-pub live progress = @saved.value
+const save_key = "progress"
+
+// The slot can't read a damaged text, and puts it aside before it saves over it.
+live saved =
+  storage.slot(save_key, Progress {}, from_text: read_whole, on.outside_change: follow_other_tab())
+
+// What can be read of a damaged text stands in for the slot's value, until the next save.
+var salvaged = salvage_save()
+
+// The slot says nothing of a change that it can't read.
+live other_tabs = storage.watch(save_key, on.outside_change: follow_other_tab())
+
+pub live progress = @salvaged else @saved.value
+pub live is_save_damaged = @salvaged is not none
+
+// After a save has failed, the slot holds moves that the text doesn't have.
+fn salvage_save() -> Progress? {
+  text = try Storage.get(:local, save_key)
+  if @saved.has_failed or read_whole(text) is not none { none } else { salvage(text) }
+}
 
 // Another tab may open another level, and this one stays where it is.
 pub var number: Number = @progress.current
@@ -89,7 +108,21 @@ pub fn settle() {
 
 fn save() {
   (level_number, cuts, is_solved) = (@number, copy @glacier.cuts, @verdict.is_solved())
-  @saved.change(it => it.record(level_number, cuts, is_solved))
+  change_save(it => it.record(level_number, cuts, is_solved))
+}
+
+// The text may have been damaged since this tab last heard of it.
+fn change_save(change: pure fn(edit Progress)) {
+  if salvage_save() is some(found) {
+    var mended = found
+    change(edit mended)
+    @saved.set(mended)
+  } else {
+    @saved.change(change)
+  }
+
+  @salvaged = none
+  follow_progress()
 }
 
 // Takes up the open valley as it's saved. Undo starts afresh, since its steps led to other ice.
@@ -101,6 +134,11 @@ fn resume() {
 }
 
 fn follow_other_tab() {
+  @salvaged = salvage_save()
+  follow_progress()
+}
+
+fn follow_progress() {
   if @progress.resume(@number, @level).cuts != @settled.cuts { resume() }
 }
 
@@ -112,7 +150,7 @@ pub fn open_level(next: Number) {
     resume()
   }
 
-  @saved.change(it => it.current = next)
+  change_save(it => it.current = next)
 }
 
 fn begin_move() {

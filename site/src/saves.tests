@@ -83,3 +83,42 @@ test "text that's no save at all starts the game afresh, and says so" {
   tab.click("Add a cut")
   expect not tab.is_visible(notice) and tab.stored(:local, "progress.unread") == text
 }
+
+test "damage that's done while the page is open costs no more, whether or not the page hears of it" {
+  is_heard = each(true, false)
+  tab = open_with(each(sound, `{"current":1}`, "glacier"))
+  damaged = sound.replace(`"opening":37`, `"opening":91`)
+  tab.store(:local, "progress", damaged, is_heard: is_heard)
+  expect not is_heard or (tab.is_visible(notice) and scores(tab) == all_scores)
+  go_to(tab, "The Dogleg")
+  expect tab.is_visible("The slab is whole.")
+  tab.reload()
+  expect valley(tab) == "The Dogleg"
+    and scores(tab) == all_scores
+    and cuts_in_each(tab) == [1, 0, 2]
+  expect tab.stored(:local, "progress.unread") == damaged
+}
+
+test "two tabs that open a damaged save keep each other's moves, and both drop the notice" {
+  here = open_with(sound.replace(`"opening":37`, `"opening":91`))
+  there = open_game()
+  expect there.is_visible(notice)
+  here.click("Heal")
+  expect not there.is_visible(notice) and there.count(css(".section")) == 2
+  go_to(there, "The Dogleg")
+  there.click("Add a cut")
+  expect scores(here) == all_scores and cuts_in_each(here) == [1, 1, 1]
+}
+
+test "a damaged save stays until there's room to keep it aside, and play goes on meanwhile" {
+  damaged = sound.replace(`"opening":37`, `"opening":91`)
+  tab = open_with(damaged)
+  tab.set_storage_full(true)
+  tab.click("Heal")
+  expect tab.stored(:local, "progress") == damaged and tab.count(css(".section")) == 2
+  tab.set_storage_full(false)
+  go_to(tab, "First Crack")
+  tab.reload()
+  expect tab.stored(:local, "progress.unread") == damaged
+  expect scores(tab) == all_scores and cuts_in_each(tab) == [1, 0, 1]
+}

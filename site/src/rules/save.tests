@@ -32,8 +32,8 @@ test "whatever else is wrong with a save, each sound record is read as it was wr
 ) {
   saved = Progress { current, attempts: Map.of(records, it => (Int(it.0), it.1)) }
   text = if is_indented { json.pretty(json.encode(saved)) } else { json.encode(saved) }
-  expect salvage(text) == saved
-  expect salvage(text + "?") == saved
+  expect read_whole(text) == saved and salvage(text) == saved
+  expect read_whole(text + "?") is none and salvage(text + "?") == saved
 }
 
 type Part = current | record | cuts | best
