@@ -38,14 +38,11 @@ It's read in part, even if it's no longer JSON:
 
 The page then says "Some saved progress couldn't be read." over the map, until a move or a choice of valley is saved. The damaged text is first kept in the browser as "progress.unread", or as "progress.unread.2" and so on if that's taken. There's no notice for cuts that can be read but break the rules, whose valley opens uncut, or for a field with an unknown name, which is skipped.
 
-## Questions for the owner
-
-- **Should a ledge have a least width?** The hiker gets past a lake that a crevasse just touches, on ice of no width. In Meltwater, cut from the left at 83.5 m and from the right at 86.0 m, and open both by 35°: the way is open, and at 83.6 m it isn't. She could instead keep 5 cm from the water when she walks, as she does when she steps.
-- **Should she step from the water's very edge?** Her 5 cm can light a gap that's under 1 m there. In Meltwater, a cut from the left at 59.0 m that's open by 14° is 0.997 m wide at the water, and blocks her at 1.01 m. Without the margin, such a gap would be open.
-
 ## What the brief left open
 
-- The hiker can step 1 m. A gap is always narrow at its hinge, so she keeps off the 1.4 m of rubble along each side, where the hinges are, and out of the lakes. She may walk right up to the water, but where she crosses a crevasse she keeps 5 cm from it.
+- The hiker can step 1 m. A gap is always narrow at its hinge, so she keeps off the 1.4 m of rubble along each side, where the hinges are, and out of the lakes.
+- A ledge needs no least width. She may walk right up to the water, and gets past a lake that a crevasse just touches. In Meltwater, cuts from the left at 83.5 m and from the right at 86.0 m, both open by 35°, leave the way open, and with the first at 83.6 m they don't.
+- She keeps 5 cm from the water where she steps across a crevasse. In Meltwater, a cut from the left at 59.0 m that's open by 14° is 0.997 m wide at the water, and blocks her at 1.01 m.
 - A step crosses one crevasse, from lip to lip. It may be slantwise, but not past a lake.
 - A hinge is a point on the slab's edge, and opens by whole degrees, up to 90.
 - Ice may pass over rock while it's being swung. It just can't be left there.

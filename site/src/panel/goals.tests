@@ -80,6 +80,17 @@ test "a gap that's only narrow enough within 5 cm of the water is too wide" {
   expect tab.texts(css(".gap-label")) == ["1.01 m"]
 }
 
+test "a ledge needs no least width" {
+  tab = open_game()
+  go_to(tab, "Meltwater")
+  make_cut(tab, Cut { side: :left, position: 835, opening: 35 })
+  make_cut(tab, Cut { side: :right, position: 860, opening: 35 })
+  expect tab.count(css(".route.met")) == 1
+  tab.click("Cut 1")
+  tab.type("Position", "836")
+  expect tab.count(css(".route.met")) == 0
+}
+
 test "of two cuts through one lake, only the one that she can't get across is lit up" {
   tab = open_game()
   go_to(tab, "Meltwater")
