@@ -173,12 +173,12 @@ fn traces(tab: BrowserTab) -> (Text, Text?, Text?) {
 
 test "any drag that's called off leaves no trace, and the next one works as usual" {
   set_time_limit(120s)
-  is_touch = each(false, true)
+  (is_touch, first) = (each(false, true), each(0, 3, 6))
   tab = if is_touch { open_touch_screen() } else { open_game() }
   go_to(tab, "The Horseshoe")
   make_cut(tab, Cut { side: :left, position: 300 })
   make_cut(tab, Cut { side: :left, position: 600, fork: Fork { spread: 30 } })
-  for gesture in gestures() {
+  for gesture in gestures()[first..first + 3] {
     still = ice(tab)
     perform(tab, gesture, is_touch)
     moved = ice(tab)
