@@ -22,9 +22,9 @@ Each valley's cuts and best score are kept in the browser. Two tabs in one valle
 
 ## The window
 
-The panel is beside the map in a wide window. In a tall one it's below the map, which is turned so that the ice flows down. If that would leave the slab under 40 pixels wide, and an unturned map above the panel would be bigger, the page uses that instead. A window that's 1.4 times as tall as it's wide always has the turned map.
+The panel is beside the map in a wide window. In a tall one it's below the map, which is turned so that the ice flows down. If that would leave the slab under 40 pixels wide, and an unturned map above the panel would be bigger, the page uses that instead. A window that's at least 1.4 times as tall as it's wide always has the turned map.
 
-At the browser's usual size of text, the slab is at least 32 pixels wide in any window of at least 560 × 540, and 40 in any of at least 683 × 650. The whole map is in sight, and the mountains fill its frame, unless the window is very thin or under 100 pixels on a side.
+At the browser's usual size of text, the slab is at least 32 pixels wide in any window of at least 560 × 540, and 40 in any of at least 683 × 650. The whole map is in sight, and the mountains fill its frame, unless the window's long side is over 2.5 times its short one, or that's under 100 pixels.
 
 ## A damaged save
 
