@@ -20,6 +20,21 @@ Escape calls off a drag, on the map or on a slider. The ice, the selected cut, U
 
 Each valley's cuts and best score are kept in the browser. Two tabs in one valley show the same ice. Undo starts afresh on a reload, in another valley, and when another tab moves this one's ice.
 
+## The guide
+
+The Guide button, or G, turns it on and off, and a reload or another valley turns it off. It advises on the ice as the last finished move left it, and outlines the result on the map. It answers within five seconds, and play goes on meanwhile. Asking changes nothing in the ice, Undo, Redo or the save. The advice is the first of these that applies:
+
+1. The valley is solved, so there's nothing to do.
+2. One slider would solve it: the change with the fewest notches. A notch is one press of an arrow key.
+3. Two sliders would solve it, by at most six notches in all: again the fewest.
+4. The first hinted cut that isn't exactly the player's cut of that number takes its place, or is added. If that would break a rule, or it's the last hinted cut, every cut below is healed too. If none differs, the extra cuts are healed.
+
+In 2 and 3 the cuts keep their order, and only the result has to keep the rules. Sliders rank by cut, from the head, and then down the panel. A tie goes to the earlier first slider, then the earlier second, then the lower first value, then the lower second.
+
+**Do it** makes the advised move, as one step for Undo, and selects the first cut that it sets. It can't be pressed during a drag, or once the ice differs from what the advice was for. From any ice it solves the valley in no more presses than par, and it's never refused.
+
+Do it marks the ice as guided. The mark is saved with the cuts, so it outlasts later moves and a reload, and other tabs share it. It goes when the slab is whole again, and Undo and Redo bring back each ice with the mark that it had. Marked ice never earns a score. If it solves the valley, Valleys says "Solved with the guide" there until there's a score, and counts it as solved in showing the next valley.
+
 ## The window
 
 The panel is beside the map in a wide window. In a tall one it's below the map, which is turned so that the ice flows down. If that would leave the slab under 40 pixels wide, and an unturned map above the panel would be bigger, the page uses that instead. A window that's at least 1.4 times as tall as it's wide always has the turned map.
@@ -31,6 +46,7 @@ At the browser's usual size of text, the slab is at least 32 pixels wide in any 
 It's read in part, even if it's no longer JSON:
 
 - A valley whose cuts can't be read opens uncut, and keeps its best score. One whose score can't be read loses just that.
+- A mark that can't be read counts as set, and so does "Solved with the guide". Damage to either costs no cuts or scores.
 - A record that can't be read at all is dropped alone.
 - If two records have one valley's number, the one that solves it is kept, or else one with cuts that it allows, or else the first. So a wrong number can oust the record of a valley that wasn't left solved.
 - If the open valley's number can't be read, the game opens in valley 1.
