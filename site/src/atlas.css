@@ -26,6 +26,10 @@ li { margin: 0; }
 .tile[aria-current="true"] .thumbnail { outline: 2px solid var(--primary-text); outline-offset: 2px; }
 .floor { fill: #14424a; stroke: #e7b9a6; stroke-width: 6; }
 .ice { fill: #e3f4fd; }
+.lakes { fill: #1691d0; }
+
+/* The smallest pillar would be a speck, so each has a thick rim. */
+.pillar { fill: #4a4474; stroke: #e8845a; stroke-width: 18; stroke-linejoin: round; paint-order: stroke; }
 
 .score { display: flex; align-items: center; gap: 0.3rem; color: #b9c3dc; }
 .solved { color: var(--good); }

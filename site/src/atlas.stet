@@ -3,10 +3,12 @@ import icons { Icon }
 import widgets/dialog
 import ./game
 import ./map/paths
+import ./rules/footing { Pool }
 import ./rules/glacier { Glacier }
 import ./rules/level { Level, map_height, map_width }
 import ./rules/levels { level_at, levels }
 import ./rules/progress { Number }
+import ./rules/section { Section }
 
 // The uncharted valleys have no end, so two show at first, and one more when the last is solved.
 pub view Atlas(on.close) {
@@ -38,7 +40,7 @@ view Tile(number: Number, ...button) {
   live best = game.progress.best(number)
 
   <button class="plain tile" aria-label={@level.name} aria-current={number == game.number} ...>
-    <Thumbnail level={@level} glacier={game.progress.resume(number, @level)}/>
+    <Thumbnail number={number} level={@level} glacier={game.progress.resume(number, @level)}/>
     <strong>"{number}. {@level.name}"</strong>
     if @best is some(cuts) {
       <small class="score solved" class.par={cuts <= @level.par()}>
@@ -51,9 +53,33 @@ view Tile(number: Number, ...button) {
   </button>
 }
 
-view Thumbnail(level: Level, glacier: Glacier) {
+view Thumbnail(number: Number, level: Level, glacier: Glacier) {
+  live valley = level.valley()
+
   <svg class="thumbnail" viewBox="0 0 {map_width} {map_height}" aria-hidden="true">
-    <path class="floor" d={paths.polygon(level.valley().floor)}/>
+    <path class="floor" d={paths.polygon(@valley.floor)}/>
     <path class="ice" d={paths.silhouette(glacier)}/>
+    if not level.pools.is_empty() {
+      for index, section in glacier.sections key index {
+        <Lakes number={number} index={index} section={section} pools={level.pools}/>
+      }
+    }
+    for i, pillar in @valley.pillars key i {
+      <polygon class="pillar" points={paths.points(pillar)}/>
+    }
   </svg>
+}
+
+// The lakes ride on the ice, so each section shows its own part of them.
+view Lakes(number: Number, index: Size, section: Section, pools: [Pool]) {
+  <g transform={paths.placement(section.pose)}>
+    <clipPath id="tile-{number}-{index}">
+      <polygon points={paths.points(section.outline)}/>
+    </clipPath>
+    <g class="lakes" clip-path="url(#tile-{number}-{index})">
+      for i, pool in pools key i {
+        <circle cx={pool.center.x} cy={pool.center.y} r={pool.radius}/>
+      }
+    </g>
+  </g>
 }

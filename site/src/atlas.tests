@@ -129,3 +129,23 @@ test "two tabs keep each other's scores" {
   first.click("Valleys")
   expect first.texts(css(".solved")) == ["1 cut, par 1", "2 cuts, par 2"]
 }
+
+// The picture of the valley that has this name.
+fn in_picture(name: Str, selector: Str) -> Text { css(".tile[aria-label='{name}'] {selector}") }
+
+test "a valley's picture shows its pillars, and its lakes on the ice as it was left" {
+  tab = open_game()
+  go_to(tab, "Meltwater")
+  make_cut(tab, Cut { side: :right, position: 310, opening: 40 })
+  tab.click("Valleys")
+  names = ["First Crack", "The Teeth", "Nunataks", "Meltwater", "The Long Way Down"]
+  expect names.map(name => tab.count(in_picture(name, ".pillar"))) == [0, 2, 3, 0, 0]
+  expect names.map(name => tab.count(in_picture(name, ".lakes circle"))) == [0, 0, 0, 20, 7]
+
+  // The cut goes through a lake, and the ice below it carries its own part of that.
+  lower = "g:has(> .lakes[clip-path='url(#tile-6-1)'])"
+  expect tab.attribute(in_picture("Meltwater", lower), "transform")
+    == "translate(430.00,550.00) rotate(-40) translate(-310.00,0.00)"
+  outline = tab.attribute(in_picture("Meltwater", "{lower} #tile-6-1 polygon"), "points") else ""
+  expect outline.ends_with("310.00,80.00 310.00,0.00")
+}
