@@ -1,16 +1,19 @@
 // What the guide advises, starting from the player's own ice.
 import ./glacier { Glacier }
 import ./level { Level, judge }
+import ./sliders { Slide, find_fix }
 
-// Either of these may heal some cuts, which are the ones that the ice has before and not after.
-pub type Move = set_cut(Size) | heal_extras
+// The last two may heal some cuts, which are the ones that the ice has before and not after.
+pub type Move = slide(List<Slide>) | set_cut(Size) | heal_extras
 
 pub data Advice { move: Move, after: Glacier }
 
 // Returns none if the valley is solved.
 pub fn advise(level: Level, glacier: Glacier) -> Advice? {
-  if judge(glacier, level.valley(), level.pools).is_solved() { return none }
-  toward_hints(level, glacier)
+  valley = level.valley()
+  if judge(glacier, valley, level.pools).is_solved() { return none }
+  fix = find_fix(glacier, valley, level.pools) else return toward_hints(level, glacier)
+  Advice { move: :slide(fix.slides), after: fix.after }
 }
 
 // Gives the ice one more of the hinted cuts, counting from the head.

@@ -22,6 +22,19 @@ test "there's no advice on ice that solves the valley, even if it isn't the hint
   expect advice_on(1, [left(415, 29)]) is none and advice_on(1, [left(415, 26)]) is none
 }
 
+test "one slider is moved as little as will solve the valley" {
+  expect advice_on(1, [left(415, 10)])
+    == (:slide([Slide { cut: 0, knob: :opening, notches: 16 }]), [left(415, 26)])
+  expect advice_on(dogleg, [left(298, 41), right(598, 44)])
+    == (:slide([Slide { cut: 1, knob: :opening, notches: -3 }]), [left(298, 41), right(598, 41)])
+}
+
+test "two sliders may move by six notches in all" {
+  both = [0, 1].map(cut => Slide { cut, knob: :opening, notches: -3 })
+  expect advice_on(dogleg, [left(298, 44), right(598, 44)])
+    == (:slide(both), [left(298, 41), right(598, 41)])
+}
+
 test "a hinted cut is added, or takes the place of the cut that has its number" {
   expect advice_on(dogleg, []) == (:set_cut(0), [left(298, 38)])
   expect advice_on(dogleg, [left(298, 38)]) == (:set_cut(1), [left(298, 38), right(598, 37)])

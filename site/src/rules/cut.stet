@@ -96,6 +96,12 @@ pub fn Cut.toggled_fork(self, spread: Spread = usual_spread) -> Cut {
 // The numbers that a player can change on a cut that's already made.
 pub type Knob = position | slant | spread | opening | second_opening
 
+// The knobs that this cut has, in the order of the panel's sliders.
+pub fn Cut.knobs(self) -> List<Knob> {
+  if not @is_forked() { return [:opening, :position, :slant] }
+  [:opening, :second_opening, :spread, :position, :slant]
+}
+
 pub fn Cut.get(self, knob: Knob) -> Int {
   match knob {
     :position => @position

@@ -112,7 +112,7 @@ fn across_stem(glacier: Glacier, stem: Crevasse, firm: Segment, brink: Brink) ->
 }
 
 // Returns the parts of a line across the slab that are neither rubble nor water.
-fn firm_stretches(line: Segment, pools: [Pool]) -> List<Segment> {
+pub fn firm_stretches(line: Segment, pools: [Pool]) -> List<Segment> {
   rise = line.to.y - line.from.y
   left = (rubble_width - line.from.y) / rise
   right = (slab_width - rubble_width - line.from.y) / rise

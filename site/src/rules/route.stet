@@ -18,7 +18,7 @@ spec fn is_passable(ground: Ground, leeway: Leeway, route: [Size]) -> Bool {
     and (every i in 1..route.size { can_move(ground, leeway, route[i - 1], route[i]) })
 }
 
-fn can_move(ground: Ground, leeway: Leeway, from: Size, to: Size) -> Bool {
+pub fn can_move(ground: Ground, leeway: Leeway, from: Size, to: Size) -> Bool {
   (here, there) = (ground.footholds[from], ground.footholds[to])
   if here.section == there.section { return can_walk(here, there, ground.pools) }
   are_facing(here, there)

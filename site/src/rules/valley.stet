@@ -93,7 +93,9 @@ pub spec fn Valley.grounds(self, section: Section) -> Bool {
     or any edge in @rock_edges() { edge.clipped_to(edges(section.corners)) is not none }
 }
 
-fn Valley.rock_edges(self) -> List<Segment> { edges(@floor) + @pillars.flat_map(it => edges(it)) }
+pub fn Valley.rock_edges(self) -> List<Segment> {
+  edges(@floor) + @pillars.flat_map(it => edges(it))
+}
 
 pub fn Valley.contact_with(self, glacier: Glacier) -> Contact {
   claim every i, section in glacier.sections { result.aground.has(i) == @grounds(section) }
