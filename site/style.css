@@ -10,6 +10,7 @@
   --trail: #e8590c;
   --good: #5fe3b0;
   --chosen: #7a52f4;
+  --guide: #ff9be3;
   background: var(--night);
 }
 

@@ -40,13 +40,19 @@ view Tile(number: Number, ...button) {
   live best = game.progress.best(number)
 
   <button class="plain tile" aria-label={@level.name} aria-current={number == game.number} ...>
-    <Thumbnail number={number} level={@level} glacier={game.progress.resume(number, @level)}/>
+    <Thumbnail
+      number={number}
+      level={@level}
+      glacier={game.progress.resume(number, @level).glacier}
+    />
     <strong>"{number}. {@level.name}"</strong>
     if @best is some(cuts) {
       <small class="score solved" class.par={cuts <= @level.par()}>
         <Icon name={if cuts <= @level.par() { icons.star } else { icons.check }}/>
         "{cuts.with_noun("cut", "cuts")}, par {@level.par()}"
       </small>
+    } else if game.progress.was_solved_with_guide(number) {
+      <small class="score solved"><Icon name={icons.check}/>"Solved with the guide"</small>
     } else {
       <small class="score">"Par {@level.par()}"</small>
     }

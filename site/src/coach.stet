@@ -62,10 +62,11 @@ pub view Coach() {
 
 view Victory() {
   live cuts = game.glacier.cuts.size
+  live is_guided = game.settled.is_guided
 
   <div class="victory">
-    <Icon name={if @cuts <= game.level.par() { icons.star } else { icons.check }}/>
-    <strong>{praise(@cuts, game.level.par())}</strong>
+    <Icon name={if @cuts <= game.level.par() and not @is_guided { icons.star } else { icons.check }}/>
+    <strong>{praise(@cuts, game.level.par(), @is_guided)}</strong>
     if Number.of(game.number + 1) is some(next) {
       <button class="primary" on.click={game.open_level(next)}>
         "Next valley" <Icon name={icons.arrow_right}/>
@@ -74,10 +75,11 @@ view Victory() {
   </div>
 }
 
-fn praise(cuts: Int, par: Int) -> Text {
+fn praise(cuts: Int, par: Int, is_guided: Bool) -> Text {
   count = cuts.with_noun("cut", "cuts")
+  if is_guided { return "Solved with the guide, in {count}" }
   if cuts > par { return "Solved in {count}. Par is {par}" }
   "Solved {if cuts < par { "under" } else { "on" }} par, in {count}"
 }
 
-expect praise(3, 4) == "Solved under par, in 3 cuts"
+expect praise(3, 4, false) == "Solved under par, in 3 cuts"

@@ -7,7 +7,7 @@ import ./rules/geometry { Point }
 import ./rules/glacier { Glacier, Refusal }
 import ./rules/level { judge }
 import ./rules/levels { level_at }
-import ./rules/progress { Number, Progress }
+import ./rules/progress { Ice, Number, Progress }
 import ./rules/save { read_whole, salvage }
 
 const save_key = "progress"
@@ -35,23 +35,23 @@ fn salvage_save() -> Progress? {
 pub var number: Number = @progress.current
 pub live level = level_at(@number)
 
-pub var glacier = @progress.resume(@number, @level)
+// The ice as the last finished move left it. A drag that's called off goes back to this.
+pub var settled = @progress.resume(@number, @level)
+
+pub var glacier = @settled.glacier
 
 // A glacier keeps to its own slab's allowance, so that slab has to be the level's.
-tested claim @glacier.slab == @level.slab and @settled.slab == @level.slab
-
-// The glacier as the last finished move left it. A drag that's called off goes back to this.
-var settled = @glacier
+tested claim @glacier.slab == @level.slab and @settled.glacier.slab == @level.slab
 
 // Each move builds on what's saved, so it can't wipe what another tab has made.
-tested claim @settled.cuts == @progress.resume(@number, @level).cuts
+tested claim @settled == @progress.resume(@number, @level)
 
 pub var drag: Drag? = none
 
 // The browser goes on dragging a slider that's been called off, so a slider watches this count.
 pub var cancellations = 0
 
-pub var history = History<Glacier>.new()
+pub var history = History<Ice>.new()
 
 // Whenever there are cuts, one is selected, even if the one that was chosen has since gone.
 var chosen: Size = 0
@@ -100,15 +100,15 @@ task forget_refusal {
 pub fn settle() {
   @chosen = @held else @chosen
   @drag = none
-  if @glacier.cuts == @settled.cuts { return }
+  if @glacier.cuts == @settled.glacier.cuts { return }
   @history.record(@settled)
-  @settled = @glacier
+  @settled = Ice(@glacier, @settled.is_guided)
   save()
 }
 
 fn save() {
-  (level_number, cuts, is_solved) = (@number, copy @glacier.cuts, @verdict.is_solved())
-  change_save(it => it.record(level_number, cuts, is_solved))
+  (level_number, ice, is_solved) = (@number, copy @settled, @verdict.is_solved())
+  change_save(it => it.record(level_number, ice.glacier.cuts, is_solved, ice.is_guided))
 }
 
 // The text may have been damaged since this tab last heard of it.
@@ -127,8 +127,8 @@ fn change_save(change: pure fn(edit Progress)) {
 
 // Takes up the open valley as it's saved. Undo starts afresh, since its steps led to other ice.
 fn resume() {
-  @glacier = @progress.resume(@number, @level)
-  @settled = @glacier
+  @settled = @progress.resume(@number, @level)
+  @glacier = @settled.glacier
   @drag = none
   @history.clear()
 }
@@ -139,7 +139,7 @@ fn follow_other_tab() {
 }
 
 fn follow_progress() {
-  if @progress.resume(@number, @level).cuts != @settled.cuts { resume() }
+  if @progress.resume(@number, @level) != @settled { resume() }
 }
 
 pub fn open_level(next: Number) {
@@ -173,7 +173,7 @@ pub fn release() {
 
 // Calls off whatever drag is under way, on the map or on a slider.
 pub fn cancel_drag() {
-  @glacier = @settled
+  @glacier = @settled.glacier
   @drag = none
   @cancellations += 1
   begin_move()
@@ -229,14 +229,14 @@ pub fn start_over() {
 pub fn undo() {
   begin_move()
   @history.undo(edit @settled)
-  @glacier = @settled
+  @glacier = @settled.glacier
   save()
 }
 
 pub fn redo() {
   begin_move()
   @history.redo(edit @settled)
-  @glacier = @settled
+  @glacier = @settled.glacier
   save()
 }
 

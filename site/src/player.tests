@@ -64,3 +64,20 @@ pub fn make_cut(tab: BrowserTab, cut: Cut) {
 pub fn play_solution(tab: BrowserTab, cuts: [Cut]) {
   for cut in cuts { make_cut(tab, cut) }
 }
+
+pub fn open_with(save: Str) -> BrowserTab {
+  tab = open_game()
+  tab.store(:local, "progress", save, is_heard: false)
+  tab.reload()
+  tab
+}
+
+pub fn is_marked(tab: BrowserTab) -> Bool { tab.is_visible("Guided, so no score") }
+
+// What Valleys says of the valley that has this number.
+pub fn score(tab: BrowserTab, number: Int) -> Text {
+  tab.click("Valleys")
+  found = tab.texts(css(".score"))
+  tab.click("Close")
+  found[number - 1]
+}

@@ -1,6 +1,6 @@
 // A damaged save is read in part.
 import test_tabs { BrowserTab, css }
-import ./player { coaching, go_to, open_game, play_solution }
+import ./player { coaching, go_to, open_game, open_with, play_solution }
 import ./rules/levels { levels }
 
 with test_tabs
@@ -16,13 +16,6 @@ const sound = `{"current":3,"attempts":[`
   + `{"side":"right","position":478,"slant":0,"opening":38}],"best":2}]]}`
 
 const all_scores: List<Text> = ["1 cut, par 1", "2 cuts, par 2", "2 cuts, par 2"]
-
-fn open_with(save: Str) -> BrowserTab {
-  tab = open_game()
-  tab.store(:local, "progress", save, is_heard: false)
-  tab.reload()
-  tab
-}
 
 fn valley(tab: BrowserTab) -> Text { tab.texts(css("h2")).join("") }
 

@@ -1,6 +1,7 @@
 .goals { display: grid; gap: 0.7rem; }
 .allowance { display: flex; flex-wrap: wrap; gap: 0.3rem 1.2rem; }
 .tally { display: flex; align-items: center; gap: 0.55rem; margin: 0; font-weight: 600; }
+.mark { display: flex; align-items: center; gap: 0.35rem; margin: 0; color: var(--guide); }
 .pips { display: flex; gap: 3px; }
 
 .pips i {

@@ -20,6 +20,9 @@ pub view Goals() {
           many="forks"
         />
       }
+      if game.settled.is_guided {
+        <p class="mark"><Icon name={icons.compass}/>"Guided, so no score"</p>
+      }
     </div>
     <ul>
       <li class="rock" class.met={@aground == 0}>

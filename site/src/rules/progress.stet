@@ -10,53 +10,101 @@ pub type Number = Int where 1 <= it <= 9999
 pub data Progress { current: Number = 1, attempts: Map<Int, Attempt> = Map() }
 pub Progress is Json
 
-// `best` is the fewest cuts that the level has been solved with.
-pub data Attempt { cuts: List<Cut> = [], best: Size? = none }
+// `best` is the fewest cuts that the level has been solved with, unguided. `mark` is on these cuts,
+// and `solved` stays once it's set. Those two are only written when they're set, and come first so
+// that a save that's cut short can't keep the cuts without their mark.
+pub data Attempt {
+  mark: Mark? = none,
+  solved: Aid? = none,
+  cuts: List<Cut> = [],
+  best: Size? = none,
+}
+
+pub type Mark = guided
+pub type Aid = with_guide
+
 pub Attempt is Json
+pub Mark is Json
+pub Aid is Json
+
+// A glacier, and whether the guide has made a move on it since it was last whole.
+pub type Ice { pub readonly glacier: Glacier, pub readonly is_guided: Bool }
+  claim not (@is_guided and @glacier.cuts.is_empty())
+
+pub fn Ice.new(take glacier: Glacier, is_guided: Bool) -> Ice {
+  claim identical(result.glacier, glacier)
+  claim result.is_guided == (is_guided and glacier.cuts.size > 0)
+
+  Ice { is_guided: is_guided and not glacier.cuts.is_empty(), glacier }
+}
 
 pub fn Progress.best(self, number: Int) -> Size? { (try @attempts.get(number)).best }
 
+pub fn Progress.is_marked(self, number: Int) -> Bool { @attempts.get(number)?.mark is not none }
+
+pub fn Progress.was_solved_with_guide(self, number: Int) -> Bool {
+  @attempts.get(number)?.solved is not none
+}
+
 pub fn Progress.first_unsolved(self, from: Number = 1) -> Number {
   var number = from
-  while @best(number) is not none and Number.of(number + 1) is some(next) { number = next }
+  while @best(number) is not none or @was_solved_with_guide(number) {
+    number = Number.of(number + 1) else break
+  }
+
   number
 }
 
-pub fn Progress.record(edit self, number: Number, cuts: [Cut], is_solved: Bool) {
+pub fn Progress.record(edit self, number: Number, cuts: [Cut], is_solved: Bool, is_guided: Bool) {
   // A best score is never lost, and only a solution can set one.
   claim if (old self).best(number) is some(before) { @best(number) is some(now) and now <= before }
   claim if not is_solved { @best(number) == (old self).best(number) }
   claim every other: Int { other == number or @best(other) == (old self).best(other) }
 
-  // A solution scores its number of cuts, unless the level has been solved in fewer.
-  claim if is_solved {
+  // Marked ice never earns a score. If it's a solution, that's remembered for good.
+  claim if is_guided { @best(number) == (old self).best(number) }
+  claim @was_solved_with_guide(number)
+    == ((old self).was_solved_with_guide(number) or (is_solved and is_guided))
+
+  // Any other solution scores its number of cuts, unless the level has been solved in fewer.
+  claim if is_solved and not is_guided {
     @best(number) == match (old self).best(number) {
       some(earlier) if earlier < cuts.size => earlier
       else => cuts.size
     }
   }
 
-  // The level's cuts are kept, and nothing else changes.
+  // The level's cuts are kept with their mark, and nothing else changes.
   claim @attempts.get(number)?.cuts == some(cuts) and @current == old @current
+  claim @is_marked(number) == is_guided
   claim every other: Int {
     other == number or @attempts.get(other) == (old @attempts).get(other)
   }
 
-  before = @best(number)
-  best: Size? = if is_solved { min(cuts.size, before else cuts.size) } else { before }
-  @attempts[number] = Attempt { cuts, best }
+  edit attempt = @attempts.get_or_insert(number, Attempt {})
+  attempt.cuts = cuts
+  attempt.mark = if is_guided { :guided } else { none }
+  if not is_solved { return }
+  if is_guided {
+    attempt.solved = :with_guide
+  } else {
+    attempt.best = min(cuts.size, attempt.best else cuts.size)
+  }
 }
 
 // Saved cuts may have been edited by hand, so they're held to the rules as any others are.
-pub fn Progress.resume(self, number: Number, level: Level) -> Glacier {
-  claim identical(result.slab, level.slab)
-  claim result.cuts
+pub fn Progress.resume(self, number: Number, level: Level) -> Ice {
+  claim identical(result.glacier.slab, level.slab)
+  claim result.glacier.cuts
     == if @attempts.get(number) is some(left) and is_allowed(level.slab, left.cuts) {
       left.cuts
     } else {
       []
     }
 
-  attempt = @attempts.get(number) else return Glacier.uncut(level.slab)
-  Glacier(level.slab, attempt.cuts) catch _ { Glacier.uncut(level.slab) }
+  claim result.is_guided == (@is_marked(number) and result.glacier.cuts.size > 0)
+
+  attempt = @attempts.get(number) else return Ice(Glacier.uncut(level.slab), false)
+  glacier = Glacier(level.slab, attempt.cuts) catch _ { Glacier.uncut(level.slab) }
+  Ice(glacier, attempt.mark is not none)
 }

@@ -6,7 +6,7 @@ import ./cut { Cut }
 import ./glacier { Glacier }
 import ./level { judge }
 import ./levels { level_at }
-import ./progress { Attempt, Number, Progress }
+import ./progress { Aid, Attempt, Mark, Number, Progress }
 
 // Returns none if anything is damaged. Both fields have defaults, but an object with neither of
 // them is no save.
@@ -38,10 +38,14 @@ fn read_record(text: Str) -> (Number, Attempt)? {
   number = try json.try_decode<Number>(first)
   fields = members(try rest)
   if fields.is_empty() { return none }
-  (
-    number,
-    Attempt { cuts: field<List<Cut>>(fields, "cuts") else [], best: field<Size>(fields, "best") },
-  )
+  attempt = Attempt {
+    mark: field<Mark>(fields, "mark"),
+    solved: field<Aid>(fields, "solved"),
+    cuts: field<List<Cut>>(fields, "cuts") else [],
+    best: field<Size>(fields, "best"),
+  }
+
+  (number, attempt)
 }
 
 // If two records have one number, the valley's own is likelier to solve it, or else to have cuts

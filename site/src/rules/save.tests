@@ -6,11 +6,11 @@ import ./progress { Attempt, Number }
 // An attempt with a score comes on each side of one with none, and the numbers aren't in order.
 fn sample() -> Progress {
   var saved = Progress { current: 5 }
-  saved.record(2, levels[1].solution, true)
-  saved.record(1, [Cut { side: :right, position: 300, slant: -20 }], false)
-  saved.record(5, levels[4].solution, true)
-  saved.record(12, [], false)
-  saved.record(3, levels[2].solution, true)
+  saved.record(2, levels[1].solution, true, false)
+  saved.record(1, [Cut { side: :right, position: 300, slant: -20 }], false, false)
+  saved.record(5, levels[4].solution, true, false)
+  saved.record(12, [], false, false)
+  saved.record(3, levels[2].solution, true, false)
   saved
 }
 

@@ -1,0 +1,74 @@
+// Ice that the guide has moved is marked, and earns no score.
+import test_tabs { css }
+import ./player { coaching, go_to, is_marked, make_cut, open_game, open_with, play_solution, score }
+import ./rules/cut { Cut }
+import ./rules/levels { levels }
+
+with test_tabs
+
+// First Crack's cut is open by 10 degrees, and 26 would solve it.
+const marked = `{"current":1,"attempts":[[1,{"mark":"guided",`
+  + `"cuts":[{"side":"left","position":415,"slant":0,"opening":10}]}]]}`
+
+test "a mark stays through moves, a reload and another valley, and marked ice earns no score" {
+  tab = open_with(marked)
+  tab.type("Position", "416")
+  go_to(tab, "The Dogleg")
+  tab.click("Add a cut")
+  expect not is_marked(tab)
+  go_to(tab, "First Crack")
+  tab.reload()
+  expect is_marked(tab) and score(tab, 1) == "Par 1"
+  tab.type("Opening", "29")
+  expect tab.texts(css(".victory strong")) == ["Solved with the guide, in 1 cut"]
+  expect score(tab, 1) == "Solved with the guide"
+}
+
+test "marked ice gets the tick of a solution that's over par, and not the star" {
+  tab = open_with(marked)
+  icon = css(".victory > svg path")
+  tab.type("Opening", "29")
+  guided = tab.attribute(icon, "d")
+  go_to(tab, "Meltwater")
+  play_solution(tab, [Cut { side: :left, position: 120 }] + levels[5].solution)
+  expect guided is not none and tab.attribute(icon, "d") == guided
+  tab.click("Cut 1")
+  tab.click("Heal")
+  expect coaching(tab).starts_with("Solved on par") and tab.attribute(icon, "d") != guided
+}
+
+test "the mark goes when the slab is whole, and Undo and Redo bring back each ice's own" {
+  tab = open_with(marked)
+  tab.type("Opening", "29")
+  tab.click(each("Heal", "Start over"))
+  expect not is_marked(tab) and score(tab, 1) == "Solved with the guide"
+  tab.click("Add a cut")
+  expect not is_marked(tab)
+  for _ in 0..2 { tab.click("Undo") }
+  expect is_marked(tab) and score(tab, 1) == "Solved with the guide"
+  for _ in 0..2 { tab.click("Redo") }
+  tab.reload()
+  expect not is_marked(tab) and tab.count(css(".section")) == 2
+}
+
+test "marked ice leaves a score alone, even one that it would beat" {
+  tab = open_with(marked.replace(`10}]`, `10}],"best":2`))
+  tab.type("Opening", "29")
+  expect coaching(tab).starts_with("Solved with the guide") and score(tab, 1) == "2 cuts, par 1"
+}
+
+test "a tab takes up another's mark, even if the cuts are the same" {
+  tab = open_with(marked.replace(`"mark":"guided",`, ""))
+  expect not is_marked(tab)
+  tab.store(:local, "progress", marked)
+  expect is_marked(tab)
+  tab.type("Opening", "29")
+  expect score(tab, 1) == "Solved with the guide" and is_marked(open_game())
+}
+
+test "saved cuts that are dropped take their mark with them" {
+  tab = open_with(marked.replace("415", "15"))
+  expect tab.is_visible("The slab is whole.") and not is_marked(tab)
+  make_cut(tab, Cut { side: :left, position: 415, opening: 29 })
+  expect score(tab, 1) == "1 cut, par 1"
+}
