@@ -72,3 +72,15 @@ test "saved cuts that are dropped take their mark with them" {
   make_cut(tab, Cut { side: :left, position: 415, opening: 29 })
   expect score(tab, 1) == "1 cut, par 1"
 }
+
+test "a mark that can't be read counts as set, with the notice, and costs no cuts or score" {
+  scored = marked.replace(`10}]`, `10}],"best":2`)
+  damaged = scored.replace(`"mark":"guided"`, each(`"mark":null`, `"mark":"gui`, `"mork":"guided"`))
+  tab = open_with(damaged)
+  expect tab.is_visible("Some saved progress couldn't be read.")
+  expect is_marked(tab) and tab.value("Opening") == "10"
+  tab.type("Opening", "29")
+  tab.reload()
+  expect is_marked(tab) and score(tab, 1) == "2 cuts, par 1"
+  expect tab.stored(:local, "progress.unread") == damaged
+}

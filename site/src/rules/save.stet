@@ -1,27 +1,52 @@
 // Reading the saved text, which may have been damaged. A sound one looks like this:
 //
 //     {"current":2,"attempts":[[1,{"cuts":[…],"best":1}],[2,{"cuts":[…]}]]}
+//
+// A record may begin with "mark":"guided" and "solved":"with_guide".
 import json { Json }
 import ./cut { Cut }
 import ./glacier { Glacier }
 import ./level { judge }
 import ./levels { level_at }
-import ./progress { Aid, Attempt, Mark, Number, Progress }
+import ./progress { Attempt, Number, Progress }
+
+// These two fields are only written when they're set, so either half of one is enough to go by.
+const mark_words = [`"mark"`, `"guided"`]
+const solved_words = [`"solved"`, `"with_guide"`]
 
 // Returns none if anything is damaged. Both fields have defaults, but an object with neither of
 // them is no save.
 pub fn read_whole(text: Str) -> Progress? {
   if not text.contains(`"current"`) and not text.contains(`"attempts"`) { return none }
-  json.try_decode<Progress>(text)
+  saved = try json.try_decode<Progress>(text)
+
+  // The decoder would take a null or a misspelt name for no mark.
+  is_whole = has_each(text, mark_words, saved.attempts.count((_, it) => it.mark is not none))
+    and has_each(text, solved_words, saved.attempts.count((_, it) => it.solved is not none))
+  if is_whole { saved } else { none }
 }
+
+fn has_each(text: Str, words: [Str], times: Size) -> Bool {
+  words.all(word => text.split_text(word).size - 1 == times)
+}
+
+fn has_any(text: Str, words: [Str]) -> Bool { words.any(word => text.contains(word)) }
 
 // What can be read of the text. One stray character would stop a JSON parser from reading any of
 // it, so this looks for each record by how it begins, and decodes each field by itself.
 pub fn salvage(text: Str) -> Progress {
-  var found = Progress { current: field<Number>(members(text), "current") else 1 }
+  outermost = members(open_object(text) else "")
+  var found = Progress { current: field<Number>(outermost, "current") else 1 }
+
+  // Whatever stands in the place of the open valley's number, or of a mark, it's no record.
+  var passed = size_before(outermost, "attempts")
   for at, byte in text.bytes {
-    if byte != '[' { continue }
-    (number, attempt) = read_record(text[at + 1..]) else continue
+    if byte != '[' or at < passed { continue }
+    (number, inside) = open_record(text[at + 1..]) else continue
+    fields = record_fields(inside)
+    attempt = read_attempt(fields)
+    if attempt == Attempt {} and not fields.any(it => is_named(it, "cuts")) { continue }
+    passed = text.size - inside.size + size_before(fields, "cuts")
     if found.attempts.get(number) is some(rival) and fit(number, rival) >= fit(number, attempt) {
       continue
     }
@@ -32,20 +57,41 @@ pub fn salvage(text: Str) -> Progress {
   found
 }
 
-// Reads a record from just after its opening bracket.
-fn read_record(text: Str) -> (Number, Attempt)? {
-  (first, rest) = text.cut(',')
-  number = try json.try_decode<Number>(first)
-  fields = members(try rest)
-  if fields.is_empty() { return none }
-  attempt = Attempt {
-    mark: field<Mark>(fields, "mark"),
-    solved: field<Aid>(fields, "solved"),
+fn read_attempt(fields: [Str]) -> Attempt {
+  others = fields.filter(it => not is_named(it, "cuts") and not is_named(it, "best"))
+  Attempt {
+    mark: if others.any(it => has_any(it, mark_words)) { :guided } else { none },
+    solved: if others.any(it => has_any(it, solved_words)) { :with_guide } else { none },
     cuts: field<List<Cut>>(fields, "cuts") else [],
     best: field<Size>(fields, "best"),
   }
+}
 
-  (number, attempt)
+// Starts just after a record's opening bracket, and returns its number and the text after its
+// brace.
+fn open_record(text: Str) -> (Number, Str)? {
+  (first, rest) = text.cut(',')
+  (try json.try_decode<Number>(first), try open_object(try rest))
+}
+
+fn open_object(text: Str) -> Str? { text.trim_start().strip_prefix("\{") }
+
+// A stray quote or bracket in a mark would hide the fields after it. So then this starts afresh at
+// the cuts, unless those are the next record's.
+fn record_fields(inside: Str) -> List<Str> {
+  fields = members(inside)
+  if fields.any(it => is_named(it, "cuts")) { return fields }
+  before = inside.cut_text(`"cuts"`).0
+  if not has_any(before, mark_words[..] + solved_words) or has_record(before) { return fields }
+  [before] + members(inside[before.size..])
+}
+
+fn has_record(text: Str) -> Bool {
+  for at, byte in text.bytes {
+    if byte == '[' and open_record(text[at + 1..]) is not none { return true }
+  }
+
+  false
 }
 
 // If two records have one number, the valley's own is likelier to solve it, or else to have cuts
@@ -57,13 +103,19 @@ fn fit(number: Number, attempt: Attempt) -> (Bool, Bool) {
 }
 
 fn field<T: Json>(fields: [Str], name: Str) -> T? {
-  member = try fields.first_where(it => it.cut(':').0.trim() == "\"{name}\"")
+  member = try fields.first_where(it => is_named(it, name))
   json.try_decode<T>(try member.cut(':').1)
 }
 
-// The text of each `"name":value` in the object that this begins with, as far as they go.
-fn members(text: Str) -> List<Str> {
-  inside = text.trim_start().strip_prefix("\{") else return []
+// How much text comes before the field that has this name, or 0 if there's none.
+fn size_before(fields: [Str], name: Str) -> Int {
+  fields[..fields.find_where(it => is_named(it, name)) else 0].sum(it => it.size + 1)
+}
+
+fn is_named(member: Str, name: Str) -> Bool { member.cut(':').0.trim() == "\"{name}\"" }
+
+// The text of each `"name":value` from here to the end of the object, as far as they go.
+fn members(inside: Str) -> List<Str> {
   var found = List<Str>(), start = 0, depth = 0, is_quoted = false, is_escaped = false
   for at, byte in inside.bytes {
     match byte {

@@ -1,6 +1,6 @@
 import json { Sample }
 import ./cut { Cut }
-import ./levels { levels }
+import ./levels { level_at, levels }
 import ./progress { Attempt, Number }
 
 // An attempt with a score comes on each side of one with none, and the numbers aren't in order.
@@ -11,6 +11,16 @@ fn sample() -> Progress {
   saved.record(5, levels[4].solution, true, false)
   saved.record(12, [], false, false)
   saved.record(3, levels[2].solution, true, false)
+  saved
+}
+
+// Valley 1 is marked, 12 was solved with the guide, 5 has both and a score, and 2 and 3 neither.
+fn guided_sample() -> Progress {
+  var saved = sample()
+  saved.record(1, saved.attempts[1].cuts, false, true)
+  saved.record(12, level_at(12).solution, true, true)
+  saved.record(12, [Cut { side: :left, position: 200 }], false, false)
+  saved.record(5, levels[4].solution, true, true)
   saved
 }
 
@@ -74,9 +84,14 @@ test "any value in place of one part of a save costs just that part" (
   )
 }
 
+test "junk that only has a record's shape isn't one" {
+  expect salvage(`{"attempts":[[[5,{}]],[6,{"a":1}],?]}`) == Progress {}
+  expect salvage(`{"current":[12,{"best":0}],"attempts":[]}`) == Progress {}
+}
+
 // The digits are left out here, since a record with another valley's number has its own test.
 test "no slip of one character in a record costs another valley anything" {
-  saved = sample()
+  saved = each(sample(), guided_sample())
   number = each(2, 1, 5, 12, 3)
   (text, record) = (json.encode(saved), record_of(saved, number))
   for at in 0..record.size {
@@ -106,5 +121,59 @@ test "a save that's cut short keeps each record that's whole" {
         expect found.attempts.get(number) == attempt
       }
     }
+  }
+}
+
+// What a damaged text comes to on the page.
+fn read(text: Str) -> Progress { read_whole(text) else salvage(text) }
+
+test "no slip of one character in a mark, or in a guided solution, costs anything" {
+  saved = guided_sample()
+  (text, record) = (json.encode(saved), record_of(saved, each(1, 12, 5)))
+  (start, end) = (record.cut('{').0.size + 1, record.cut_text(`"cuts"`).0.size)
+  expect end - start >= 16
+  for at in start..end {
+    for slip in ["", "[", "]", "\{", "}", `"`, ",", ":", `\`, "x", " "] {
+      for resumes in [at, at + 1] {
+        damaged = text.replace(record, record[..at] + slip + record[resumes..])
+        expect read(damaged) == saved
+        expect read_whole(damaged) is none or damaged.replace(" ", "") == text
+      }
+    }
+  }
+}
+
+test "any other value in place of a mark, or of a guided solution, is damage that costs nothing" (
+  junk: Sample,
+  is_mark: Bool,
+) {
+  saved = guided_sample()
+  (text, record) = (json.encode(saved), record_of(saved, 5))
+  word = if is_mark { `"guided"` } else { `"with_guide"` }
+  others = ["null", "false", "", "glacier", "}]\{[", `{"cuts":[],"best":0}`, `[12,{}]`]
+  for bad in [junk.tree().json()] + others.map(it => Text(it)) {
+    damaged = text.replace(record, record.replace(word, bad))
+    expect (read_whole(damaged) is none) == (bad != word)
+    found = read(damaged)
+    expect saved.attempts.all((number, attempt) => found.attempts.get(number) == attempt)
+  }
+}
+
+test "a save that's cut short never has a valley's cuts without their mark, or a mark too many" {
+  saved = guided_sample()
+  text = json.encode(saved)
+  for size in 0..text.size {
+    for number, attempt in read(text[..size]).attempts {
+      expect attempt.cuts.is_empty() or attempt.mark == saved.attempts[number].mark
+    }
+  }
+}
+
+test "damage to a save that has no marks makes none" {
+  text = json.encode(sample())
+  slip = each("", "]", "\{", `"`, ",")
+  for at in 0..text.size {
+    found = read(text[..at] + slip + text[at + 1..])
+    expect found.attempts.all((_, it) => it.mark is none and it.solved is none)
   }
 }
