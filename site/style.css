@@ -57,6 +57,9 @@
 /* A control that gets the focus is scrolled out from under the map. */
 :root:has(.stacked) { scroll-padding-top: calc(70svh + 0.5rem); }
 
+/* And from under the guide's advice. */
+:root:has(.stacked .advice), .game aside:has(.advice) { scroll-padding-bottom: min(7rem, 17svh); }
+
 @media (max-height: 500px) {
   .overlay { inset: auto 0.5rem 0.4rem; }
 }

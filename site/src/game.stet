@@ -71,6 +71,8 @@ pub var refusal: Refusal? = none
 // How many of the solution's cuts are outlined on the map.
 pub var hints: Size = 0
 
+pub var is_guide_on = false
+
 pub live valley = @level.valley()
 pub live verdict = judge(@glacier, @valley, @level.pools)
 
@@ -147,6 +149,7 @@ pub fn open_level(next: Number) {
   if next != @number {
     @number = next
     @hints = 0
+    @is_guide_on = false
     resume()
   }
 
@@ -242,3 +245,6 @@ pub fn redo() {
 
 // After the last hint, this hides them all.
 pub fn next_hint() { @hints = (@hints + 1) % (@level.par() + 1) }
+
+// This is no move, so a drag goes on through it.
+pub fn toggle_guide() { @is_guide_on = not @is_guide_on }

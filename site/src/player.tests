@@ -1,5 +1,5 @@
 // What page tests do to the map, and read from it.
-import test_tabs { BrowserTab, css, open_blank_tab }
+import test_tabs { BrowserTab, css, open_blank_tab, wait }
 import ./rules/cut { Cut }
 
 // The map is drawn smaller than its own units here, and has room to spare above and below.
@@ -80,4 +80,10 @@ pub fn score(tab: BrowserTab, number: Int) -> Text {
   found = tab.texts(css(".score"))
   tab.click("Close")
   found[number - 1]
+}
+
+// What the guide says, once it has had time to answer.
+pub fn advice(tab: BrowserTab) -> Text {
+  wait(100ms)
+  tab.texts(css(".advice")).join("")
 }

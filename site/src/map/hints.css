@@ -1,7 +1,10 @@
-.hint, .arrow { fill: none; stroke-linecap: round; stroke-linejoin: round; pointer-events: none; }
+.hint, .advised, .arrow { fill: none; stroke-linecap: round; stroke-linejoin: round; pointer-events: none; }
 
 .hint { stroke: var(--good); stroke-width: 2.5; stroke-dasharray: 8 8; }
 .hint .halo { fill: #5fe3b01f; stroke: #0b2a2e; stroke-width: 5; }
+
+.advised { stroke: var(--guide); stroke-width: 3; }
+.advised .halo { fill: #ff9be31f; stroke: #3a0f33; stroke-width: 6.5; }
 
 .arrow { stroke: var(--chosen); stroke-width: 5; }
 .arrow .halo { stroke: white; stroke-width: 9; }

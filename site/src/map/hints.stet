@@ -1,4 +1,5 @@
 // Outlines of where the ice could go, and arrows that show a new player the two gestures.
+import ../adviser
 import ../game
 import ../rules/geometry { Segment, point }
 import ./paths
@@ -10,6 +11,16 @@ pub view Hints() {
       <polygon points={paths.points(section.corners)}/>
     </g>
   }
+}
+
+// Where the guide's advice would put the ice.
+pub view Advised() {
+  advice = adviser.answer?.advice else return
+  outline = paths.silhouette(advice.after)
+  <g class="advised">
+    <path class="halo" d={outline}/>
+    <path d={outline}/>
+  </g>
 }
 
 // These are drawn for the first valley's shape.

@@ -4,7 +4,7 @@ import ../rules/geometry { Point, point }
 import ./controls { Handles, Saw }
 import ./gaps { GapLabels, Gaps, Lips }
 import ./hiker { Hiker }
-import ./hints { Hints, Lesson }
+import ./hints { Advised, Hints, Lesson }
 import ./ice { Grounding, Ice }
 import ./relief { Light }
 import ./screen
@@ -44,6 +44,7 @@ pub view ValleyMap() {
       <Lips/>
       <Pillars valley={game.valley}/>
       <Hints/>
+      <Advised/>
       <Handles/>
       <Hiker/>
       <GapLabels/>

@@ -2,9 +2,9 @@
 import icons { Icon }
 import widgets/tabs
 import ../game
-import ../rules/cut { Cut, Knob, least_spread, most_opening, most_slant, most_spread, slab_width }
+import ../rules/cut { Cut, Knob, least_spread, most_opening, most_slant, most_spread }
 import ../rules/glacier { head_room, snout_room }
-import ../units
+import ./words { name_of, reading }
 
 pub view CutEditor() {
   <section class="editor" aria-label="Cuts" tabindex="-1">
@@ -82,25 +82,6 @@ view Slider(cut: Cut, knob: Knob, least: Int, most: Int) {
     />
     <span class="reading">{reading(cut, knob)}</span>
   </label>
-}
-
-table name_of(knob: Knob) -> Str {
-  :opening        => "Opening"
-  :second_opening => "2nd opening"
-  :spread         => "Wedge"
-  :position       => "Position"
-  :slant          => "Slant"
-}
-
-fn reading(cut: Cut, knob: Knob) -> Text {
-  value = cut.get(knob)
-  match knob {
-    :opening | :second_opening => "{value}°"
-    :spread => units.meters(2 * value)
-    :position => units.meters(value)
-    :slant if value == 0 => "square"
-    :slant => "{F64(value).atan2(slab_width).to_degrees().to_fixed(0)}°"
-  }
 }
 
 view Changes(cut: Cut) {

@@ -5,6 +5,7 @@ import ../game
 import ../help { Help }
 import ./editor { CutEditor }
 import ./goals { Goals }
+import ./guide { Guide }
 import ./toolbar { Toolbar }
 
 pub view Panel() {
@@ -34,6 +35,7 @@ pub view Panel() {
     <Goals/>
     <CutEditor/>
     <Toolbar/>
+    <Guide/>
   </aside>
   if @shows_atlas { <Atlas on.close={@shows_atlas = false}/> }
   if @shows_help { <Help on.close={@shows_help = false}/> }
