@@ -1,4 +1,4 @@
-// Works out the guide's advice while it's on. It only reads the game.
+// Works out the guide's advice while it's on. Only `do_it` changes the game.
 import worker
 import ./game
 import ./rules/advice { Advice, advise }
@@ -10,6 +10,15 @@ pub data Answer { glacier: Glacier, advice: Advice? }
 
 // This is none while the guide is off, and until it has an answer for the last finished move.
 pub var answer: Answer? = none
+
+pub live can_do_it = @answer is some(found)
+  and found.advice is not none
+  and found.glacier == game.glacier
+  and not game.is_dragging
+
+pub fn do_it() {
+  if @can_do_it and @answer?.advice is some(advice) { game.follow_advice(advice) }
+}
 
 task think {
   restart on game.is_guide_on, game.settled.glacier

@@ -1,6 +1,7 @@
 // The level that's being played, and the player's moves.
 import storage
 import extra/undo { History }
+import ./rules/advice { Advice }
 import ./rules/cut { Cut, Knob }
 import ./rules/drag { Drag, Plan, cut_along }
 import ./rules/geometry { Point }
@@ -50,6 +51,11 @@ pub var drag: Drag? = none
 
 // The browser goes on dragging a slider that's been called off, so a slider watches this count.
 pub var cancellations = 0
+
+// How many sliders are being dragged, which they may be before they've moved.
+var held_sliders = 0
+
+pub live is_dragging = @drag is not none or @held_sliders > 0
 
 pub var history = History<Ice>.new()
 
@@ -102,9 +108,13 @@ task forget_refusal {
 pub fn settle() {
   @chosen = @held else @chosen
   @drag = none
-  if @glacier.cuts == @settled.glacier.cuts { return }
+  if @glacier.cuts != @settled.glacier.cuts { step_to(Ice(@glacier, @settled.is_guided)) }
+}
+
+fn step_to(take ice: Ice) {
   @history.record(@settled)
-  @settled = Ice(@glacier, @settled.is_guided)
+  @settled = ice
+  @glacier = @settled.glacier
   save()
 }
 
@@ -206,6 +216,10 @@ pub fn adjust(knob: Knob, value: Int) {
   @refusal = @glacier.adjust(index, knob, value)
 }
 
+pub fn hold_slider() { @held_sliders += 1 }
+
+pub fn release_slider() { @held_sliders -= 1 }
+
 pub type Change = toggle_fork | switch_sides | heal
 
 pub fn change_selected(change: Change) {
@@ -248,3 +262,10 @@ pub fn next_hint() { @hints = (@hints + 1) % (@level.par() + 1) }
 
 // This is no move, so a drag goes on through it.
 pub fn toggle_guide() { @is_guide_on = not @is_guide_on }
+
+// The advice has to be for the ice as it lies.
+pub fn follow_advice(advice: Advice) {
+  begin_move()
+  @chosen = advice.move.first_cut_set() else @chosen
+  step_to(Ice(advice.after, true))
+}

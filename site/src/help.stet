@@ -37,6 +37,9 @@ pub view Help(on.close) {
       "The hiker can step 1 m. She keeps out of the lakes and off the gray rubble, so she can't cross at a hinge. "
       "She takes that step at least 5 cm from any water. Gaps that stop her turn yellow."
     </p>
+    <p>
+      "Stuck? The guide advises a move from your own ice. Reading its advice is free, but once you press Do it, that ice earns no score until the slab is whole again."
+    </p>
     <div class="wide-only"><shortcuts.Sheet commands={keys.commands}/></div>
   </dialog.Dialog>
 }

@@ -60,6 +60,15 @@ view Slider(cut: Cut, knob: Knob, least: Int, most: Int) {
   var held_since: Int? = none
   live is_called_off = @held_since is some(count) and count != game.cancellations
 
+  // This also ends if the slider goes from under the pointer, as when its cut is healed.
+  task report_drag {
+    run while @held_since is not none and not @is_called_off
+
+    game.hold_slider()
+    _release = on_exit(() => game.release_slider())
+    await until @held_since is none
+  }
+
   fn let_go() {
     @held_since = none
     game.settle()

@@ -1,5 +1,8 @@
 import test_tabs { BrowserTab, css }
-import ../player { advice, go_to, make_cut, open_game, play_solution, point_at, start_drag }
+import ../player {
+  advice, go_to, is_marked, make_cut, open_game, open_touch_screen, play_solution, point_at, score,
+  start_drag,
+}
 import ../rules/cut { Cut, Fork }
 
 with test_tabs
@@ -122,4 +125,167 @@ test "two sliders are advised together, and then the one that's left" {
 test "a slanted cut is given with its notches, since its reading doesn't tell them" {
   expect advice(open_guide("The Teeth", []))
     == "Add a cut from the left: Opening 29°, Position 43.9 m, Slant 44° (76 notches up from square)."
+}
+
+fn do_it(tab: BrowserTab) {
+  _ = advice(tab)
+  tab.click("Do it")
+}
+
+fn praise(tab: BrowserTab) -> Text { tab.texts(css(".victory strong")).join("") }
+
+fn readings(tab: BrowserTab) -> List<Text> { tab.texts(css(".reading")) }
+
+fn selected(tab: BrowserTab) -> Text { tab.texts(css("[role=tab][aria-selected=true]")).join("") }
+
+test "Do it solves the valley with no score, and after Undo the same move by hand earns one" {
+  tab = open_guide("First Crack", [left(415, 10)])
+  expect advice(tab) == to_26 and not is_marked(tab)
+  advised = outline(tab)
+  tab.click("Do it")
+  expect praise(tab) == "Solved with the guide, in 1 cut" and ice(tab) == advised and is_marked(tab)
+  expect advice(tab) == "The valley is solved." and not tab.is_visible("Do it")
+  expect score(tab, 1) == "Solved with the guide"
+  tab.click("Undo")
+  expect tab.value("Opening") == "10" and not is_marked(tab) and tab.is_disabled("Do it")
+  tab.type("Opening", "26")
+  expect praise(tab) == "Solved on par, in 1 cut" and score(tab, 1) == "1 cut, par 1"
+}
+
+test "Do it moves two sliders as one step, and selects the first one's cut" {
+  tab = open_guide("The Dogleg", [left(298, 44), right(598, 44)])
+  before = ice(tab)
+  do_it(tab)
+  expect selected(tab) == "Cut 1" and praise(tab) == "Solved with the guide, in 2 cuts"
+  tab.click("Undo")
+  expect ice(tab) == before
+}
+
+test "if two sliders would need seven notches, a hinted cut is set, and the cut below is kept" {
+  tab = open_guide("The Dogleg", [left(298, 44), right(598, 45)])
+  expect advice(tab)
+    == "Set cut 1 to a cut from the left: Opening 38°, Position 29.8 m, Slant square."
+  tab.click("Do it")
+  expect selected(tab) == "Cut 1" and readings(tab) == ["38°", "29.8 m", "square"]
+  expect advice(tab) == "Lower cut 2's Opening to 41°, 4 notches away."
+  tab.click("Do it")
+  expect selected(tab) == "Cut 2" and praise(tab) == "Solved with the guide, in 2 cuts"
+}
+
+test "a cut that the hinted one would crowd is healed, and one Undo brings both back unmarked" {
+  tab = open_guide("The Dogleg", [right(200, 0), left(300, 0)])
+  before = ice(tab)
+  expect advice(tab)
+    == "Set cut 1 to a cut from the left: Opening 38°, Position 29.8 m, Slant square. Heal cut 2."
+  tab.click("Do it")
+  expect tab.is_visible("1 of 2 cuts") and is_marked(tab)
+  tab.click("Undo")
+  expect ice(tab) == before and not is_marked(tab)
+  tab.click("Redo")
+  expect is_marked(tab)
+  expect advice(tab) == "Add a cut from the right: Opening 37°, Position 59.8 m, Slant square."
+  tab.click("Do it")
+  expect selected(tab) == "Cut 2" and praise(tab) == "Solved with the guide, in 2 cuts"
+}
+
+test "a fork that's one too many is healed" {
+  cuts = [right(236, 28), left(500, 0), Cut { ..right(800, 0), fork: Fork { spread: 30 } }]
+  tab = open_guide("Nunataks", cuts)
+  expect advice(tab)
+    == "Set cut 2 to a forked cut from the left: Opening 32°, 2nd opening 29°, Wedge 8.0 m, "
+      + "Position 51.0 m, Slant square. Heal cut 3."
+  tab.click("Do it")
+  expect advice(tab) == "Add a cut from the right: Opening 31°, Position 79.3 m, Slant square."
+  tab.click("Do it")
+  expect praise(tab) == "Solved with the guide, in 3 cuts"
+}
+
+test "solving the last valley with the guide brings another, for good" {
+  tab = open_guide("Ibex Glen", [])
+  for _ in 0..3 { do_it(tab) }
+  expect praise(tab) == "Solved with the guide, in 3 cuts" and score(tab, 13).starts_with("Par")
+  tab.click("Start over")
+  tab.reload()
+  tab.click("Valleys")
+  expect tab.count(css(".tile")) == 13 and tab.texts(css(".solved")) == ["Solved with the guide"]
+}
+
+test "ice that the guide has touched earns no score in any tab, until it's started over" {
+  first = open_guide("The Dogleg", [])
+  do_it(first)
+  first.reload()
+  tab = open_game()
+  expect advice(first) == "" and is_marked(first) and is_marked(tab)
+  make_cut(tab, right(598, 37))
+  expect praise(tab) == "Solved with the guide, in 2 cuts" and praise(first) == praise(tab)
+  tab.click("Start over")
+  expect not is_marked(tab) and not is_marked(first)
+  tab.click("Undo")
+  expect is_marked(tab) and is_marked(first) and score(tab, 2) == "Solved with the guide"
+  tab.click("Start over")
+  play_solution(tab, [left(298, 38), right(598, 37)])
+  expect score(tab, 2) == "2 cuts, par 2"
+  tab.click("Start over")
+  tab.click("Guide")
+  for _ in 0..2 { do_it(tab) }
+  expect praise(tab) == "Solved with the guide, in 2 cuts" and score(tab, 2) == "2 cuts, par 2"
+}
+
+test "Do it can't be pressed during a slider's drag, and the advice follows another tab's move" {
+  tab = open_guide("First Crack", [left(415, 10)])
+  expect advice(tab) == to_26 and tab.is_enabled("Do it")
+
+  // This takes hold of the thumb, without moving it.
+  tab.point_at("Opening", 8.0 + (tab.bounding_box("Opening").width - 16.0) / 9.0, 12.0)
+  tab.pointer_down()
+  expect tab.value("Opening") == "10" and tab.is_disabled("Do it")
+  tab.point_at("Opening", 80.0, 12.0)
+  expect advice(tab) == to_26 and tab.is_disabled("Do it")
+  tab.press("escape")
+  tab.pointer_up()
+  expect advice(tab) == to_26 and tab.is_enabled("Do it")
+  open_game().click("Heal")
+  expect advice(tab) == "Add a cut from the left: Opening 29°, Position 41.5 m, Slant square."
+}
+
+test "Do it can't be pressed during a drag on the map, even one that has moved nothing" {
+  tab = open_guide("First Crack", [left(415, 10)])
+  start_drag(tab, (300.0, 100.0), (305.0, 100.0))
+  tab.focus("Do it")
+  expect advice(tab) == to_26 and tab.is_disabled("Do it")
+  tab.press("enter")
+  expect tab.value("Opening") == "10" and not is_marked(tab)
+  tab.pointer_up()
+  expect tab.is_enabled("Do it")
+}
+
+type Ending = lifted | interrupted | healed | healed_elsewhere
+
+test "however a slider's drag ends, Do it can then be pressed" {
+  set_time_limit(120s)
+  tab = open_touch_screen()
+  make_cut(tab, left(415, 10))
+  tab.press("g")
+  tab.finger_down("Opening", 20.0, 12.0)
+  expect advice(tab) != "" and tab.is_disabled("Do it")
+  match Ending.all[each(0..Ending.all.size)] {
+    :lifted => tab.finger_up()
+    :interrupted => tab.cancel_touch()
+    :healed => tab.press("backspace")
+    :healed_elsewhere => open_game().click("Heal")
+  }
+
+  expect advice(tab) != "" and tab.is_enabled("Do it")
+}
+
+// Only a real browser takes the focus from a disabled button, and measuring moves the test to one.
+test "Do it keeps the focus from one press to the next, and does nothing in between" {
+  tab = open_guide("Nunataks", [])
+  _ = (advice(tab), tab.bounding_box("Do it"))
+  tab.focus("Do it")
+  tab.press("enter")
+  tab.press("enter")
+  expect advice(tab).starts_with("Add a forked cut") and tab.is_focused("Do it")
+  tab.click("Undo")
+  expect tab.is_visible("The slab is whole.")
 }

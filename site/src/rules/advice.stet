@@ -6,6 +6,14 @@ import ./sliders { Slide, find_fix }
 // The last two may heal some cuts, which are the ones that the ice has before and not after.
 pub type Move = slide(List<Slide>) | set_cut(Size) | heal_extras
 
+pub fn Move.first_cut_set(self) -> Size? {
+  match self {
+    :slide(slides) => slides.first()?.cut
+    :set_cut(index) => index
+    :heal_extras => none
+  }
+}
+
 pub data Advice { move: Move, after: Glacier }
 
 // Returns none if the valley is solved.
