@@ -58,7 +58,8 @@
 :root:has(.stacked) { scroll-padding-top: calc(70svh + 0.5rem); }
 
 /* And from under the guide's advice. */
-:root:has(.stacked .advice), .game aside:has(.advice) { scroll-padding-bottom: min(7rem, 17svh); }
+:root:has(.stacked .advice) { scroll-padding-bottom: min(7rem, 17svh); }
+.game aside:has(.advice) { scroll-padding-bottom: 7rem; }
 
 @media (max-height: 500px) {
   .overlay { inset: auto 0.5rem 0.4rem; }

@@ -22,7 +22,7 @@
 
 .won { border-color: var(--good); border-radius: 2rem; }
 .victory { display: flex; align-items: center; gap: 0.6rem; color: var(--good); }
-.victory strong { font-family: var(--font-heading); font-size: 1.2em; }
+.victory strong { font-family: var(--font-heading); font-size: 1.2em; line-height: 1.15; }
 .victory button { flex: none; margin: 0 -0.5rem 0 0.5rem; border-radius: 2rem; pointer-events: auto; }
 
 .problem { border-color: var(--rock-alarm); color: #ffd3d7; }

@@ -3,8 +3,8 @@
 .hint { stroke: var(--good); stroke-width: 2.5; stroke-dasharray: 8 8; }
 .hint .halo { fill: #5fe3b01f; stroke: #0b2a2e; stroke-width: 5; }
 
-.advised { stroke: var(--guide); stroke-width: 3; }
-.advised .halo { fill: #ff9be31f; stroke: #3a0f33; stroke-width: 6.5; }
+.advised path { stroke: var(--guide); stroke-width: 2; vector-effect: non-scaling-stroke; }
+.advised .halo { fill: #ff9be31f; stroke: #3a0f33; stroke-width: 4; }
 
 .arrow { stroke: var(--chosen); stroke-width: 5; }
 .arrow .halo { stroke: white; stroke-width: 9; }

@@ -15,7 +15,8 @@
 :global(.stacked) .on { bottom: 0; }
 .on .buttons { min-height: 4.4rem; }
 
-.advice { margin: 0; color: white; font-size: 0.85rem; line-height: 1.3; }
+p { margin: 0; }
+.advice { color: white; font-size: 0.85rem; line-height: 1.3; }
 .buttons { display: flex; flex-direction: column; align-self: end; justify-content: end; gap: 0.4rem; }
 .buttons [aria-pressed="true"] { background: #ff9be330; color: var(--guide); }
 
@@ -23,5 +24,5 @@
 @media (max-height: 500px) and (min-width: 500px) {
   :global(.stacked) .on { padding-block: 0.15rem; }
   :global(.stacked) .on .buttons { flex-direction: row; align-self: center; min-height: 0; }
-  .advice { font-size: 0.75rem; }
+  :global(.stacked) .advice { font-size: 0.75rem; }
 }

@@ -9,7 +9,11 @@ pub view Guide() {
 
   <div class="guide" class.on={game.is_guide_on}>
     <div role="status">
-      if game.is_guide_on { <p class="advice">{say(adviser.answer)}</p> }
+      if game.is_guide_on {
+        <p class="advice">{say(adviser.answer)}</p>
+      } else {
+        <p class="muted">"Stuck? Advice is free."</p>
+      }
     </div>
     <div class="buttons">
       if game.is_guide_on and not @is_solved {

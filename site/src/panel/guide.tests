@@ -289,3 +289,41 @@ test "Do it keeps the focus from one press to the next, and does nothing in betw
   tab.click("Undo")
   expect tab.is_visible("The slab is whole.")
 }
+
+// This ice gets about the longest advice there is.
+fn crowded_cuts() -> List<Cut> {
+  [right(201, 39), Cut { ..right(243, 10), slant: 6 }, left(485, 41)]
+    + [right(530, 40), right(570, 30), left(850, 60)]
+}
+
+fn expect_in_sight(tab: BrowserTab, width: Int, height: Int) {
+  (stage, guide) = (tab.bounding_box(css(".stage")), tab.bounding_box(css(".guide")))
+  for box in [css(".board"), css(".advice"), "Do it", "Guide"].map(it => tab.bounding_box(it)) {
+    expect box.x >= 0.0 and box.x + box.width <= F64(width)
+    expect box.y >= 0.0 and box.y + box.height <= F64(height)
+  }
+
+  expect not guide.overlaps(stage)
+}
+
+test "the advice, Do it and the whole map are in sight together, however the panel is scrolled" {
+  set_time_limit(120s)
+  tab = if each(true, false) {
+    open_guide("The Serpent", serpent_cuts())
+  } else {
+    open_guide("The Long Way Down", crowded_cuts())
+  }
+
+  expect advice(tab).ends_with("1 notch away.") or advice(tab).ends_with("Heal cuts 5 and 6.")
+  for (width, height) in [(390, 664), (320, 568), (568, 320), (740, 340), (683, 650), (1244, 800)] {
+    tab.resize(width, height)
+    for control in ["Valleys", "Slant", "Hint"] {
+      tab.focus(control)
+      expect_in_sight(tab, width, height)
+      box = tab.bounding_box(control)
+      middle = box.y + box.height / 2.0
+      expect middle < tab.bounding_box(css(".guide")).y
+      expect not box.overlaps(tab.bounding_box(css(".stage")))
+    }
+  }
+}

@@ -6,6 +6,9 @@ aside {
   overflow-y: auto;
 }
 
+/* Stacked, it's the window that scrolls, and the guide's advice has to stick to that. */
+:global(.stacked) aside { overflow-y: visible; }
+
 h1, h2, p { margin: 0; }
 header { display: flex; align-items: center; }
 header h1 { flex: 1; }
