@@ -65,7 +65,9 @@ view Victory() {
   live is_guided = game.settled.is_guided
 
   <div class="victory">
-    <Icon name={if @cuts <= game.level.par() and not @is_guided { icons.star } else { icons.check }}/>
+    <Icon
+      name={if @cuts <= game.level.par() and not @is_guided { icons.star } else { icons.check }}
+    />
     <strong>{praise(@cuts, game.level.par(), @is_guided)}</strong>
     if Number.of(game.number + 1) is some(next) {
       <button class="primary" on.click={game.open_level(next)}>

@@ -17,6 +17,7 @@ pub view Hints() {
 pub view Advised() {
   advice = adviser.answer?.advice else return
   outline = paths.silhouette(advice.after)
+
   <g class="advised">
     <path class="halo" d={outline}/>
     <path d={outline}/>

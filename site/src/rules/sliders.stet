@@ -16,6 +16,12 @@ pub data Fix { slides: List<Slide>, after: Glacier }
 
 // Returns the best change of one slider that solves the valley, or else the best change of two.
 pub fn find_fix(glacier: Glacier, valley: Valley, pools: [Pool]) -> Fix? {
+  claim if result is some(fix) {
+    judge(fix.after, valley, pools).is_solved()
+      and identical(fix.after.slab, glacier.slab)
+      and slid(glacier.cuts, fix.slides) == fix.after.cuts
+  }
+
   rock_edges = valley.rock_edges()
   for slides in single_slides(glacier) + double_slides(glacier) {
     cuts = slid(glacier.cuts, slides) else continue
