@@ -14,11 +14,11 @@ It's written in Stet, whose pages are experimental, and has only been tried in C
 - **Slide** a cut by its hinge, and **slant** it by its diamond. A slant aims the gap, and makes it wider.
 - **Fork** a cut, where the valley allows it, to free a wedge with two hinges.
 
-Ice that's on rock turns red, and a gap that stops the hiker turns yellow. The panel's buttons and sliders can shape the ice without a pointer, and it has undo and hints. Add cuts halfway between the last cut and the snout, or as near to there as there's room. Fork makes a 6 m wedge, or a narrower one if that's all that fits.
+Ice that's on rock turns red, and a gap that stops the hiker turns yellow. The panel's buttons and sliders can shape the ice without a pointer, and it has undo, hints and a guide. Add cuts halfway between the last cut and the snout, or as near to there as there's room. Fork makes a 6 m wedge, or a narrower one if that's all that fits.
 
 Escape calls off a drag, on the map or on a slider. The ice, the selected cut, Undo, Redo and the score are as they were before it, and the rest of that drag does nothing. A change by the arrow keys is a finished move, and a key that makes a move in the middle of a drag finishes what's been dragged so far. An interrupted touch is called off on the map, and kept on a slider.
 
-Each valley's cuts and best score are kept in the browser. Two tabs in one valley show the same ice. Undo starts afresh on a reload, in another valley, and when another tab moves this one's ice.
+Each valley's cuts and best score are kept in the browser, and its picture in Valleys shows that ice, with its lakes and pillars. Two tabs in one valley show the same ice. Undo starts afresh on a reload, in another valley, and when another tab moves this one's ice.
 
 ## The guide
 
@@ -31,9 +31,11 @@ The Guide button, or G, turns it on and off, and a reload or another valley turn
 
 In 2 and 3 the cuts keep their order, and only the result has to keep the rules. Sliders rank by cut, from the head, and then down the panel. A tie goes to the earlier first slider, then the earlier second, then the lower first value, then the lower second.
 
-**Do it** makes the advised move, as one step for Undo, and selects the first cut that it sets. It can't be pressed during a drag, or once the ice differs from what the advice was for. From any ice it solves the valley in no more presses than par, and it's never refused.
+Several notches of a slant can have one reading, so the advice says whether to raise or lower a slider, and gives a whole cut's slant in notches too. It stays at the foot of the panel however that's scrolled, so that it's in sight with the whole map. The search runs in a worker. If that can't be loaded, it runs on the page, and play waits for it.
 
-Do it marks the ice as guided. The mark is saved with the cuts, so it outlasts later moves and a reload, and other tabs share it. It goes when the slab is whole again, and Undo and Redo bring back each ice with the mark that it had. Marked ice never earns a score. If it solves the valley, Valleys says "Solved with the guide" there until there's a score, and counts it as solved in showing the next valley.
+**Do it** makes the advised move, as one step for Undo, and selects the first cut that it sets. It can't be pressed during a drag, until that's let go or called off, or once the ice differs from what the advice was for. From any ice it solves the valley in no more presses than par, and it's never refused.
+
+Do it marks the ice as guided, which the panel shows. The mark is saved with the cuts, so it outlasts later moves and a reload, and other tabs share it. It goes when the slab is whole again, and Undo and Redo bring back each ice with the mark that it had. Marked ice never earns a score. If it solves the valley, Valleys says "Solved with the guide" there until there's a score, and counts it as solved in showing the next valley.
 
 ## The window
 
@@ -46,13 +48,13 @@ At the browser's usual size of text, the slab is at least 32 pixels wide in any 
 It's read in part, even if it's no longer JSON:
 
 - A valley whose cuts can't be read opens uncut, and keeps its best score. One whose score can't be read loses just that.
-- A mark that can't be read counts as set, and so does "Solved with the guide". Damage to either costs no cuts or scores.
+- A mark that can't be read counts as set, and so does "Solved with the guide". Damage to either costs no cuts or scores. Each is only saved when it's set, and is known by its name or by its value, so it's lost only if both are.
 - A record that can't be read at all is dropped alone.
 - If two records have one valley's number, the one that solves it is kept, or else one with cuts that it allows, or else the first. So a wrong number can oust the record of a valley that wasn't left solved.
 - If the open valley's number can't be read, the game opens in valley 1.
 - Text that's no save at all starts the game afresh.
 
-The page then says "Some saved progress couldn't be read." over the map, until a move or a choice of valley is saved. The damaged text is first kept in the browser as "progress.unread", or as "progress.unread.2" and so on if that's taken. There's no notice for cuts that can be read but break the rules, whose valley opens uncut, or for a field with an unknown name, which is skipped.
+The page then says "Some saved progress couldn't be read." over the map, until a move or a choice of valley is saved. The damaged text is first kept in the browser as "progress.unread", or as "progress.unread.2" and so on if that's taken. There's no notice for cuts that can be read but break the rules, whose valley opens uncut, or for any other field with an unknown name, which is skipped.
 
 ## What the brief left open
 
@@ -84,7 +86,8 @@ These are proved too:
 - **The route.** The way is open just when there's a route through the footholds, and each foothold is where its section puts it. An open route goes from the camp to the flag, and no step on it is over 1 m, measured on the ice as it lies. That the footholds are on firm ice, that a step's two are on the lips of one crevasse, that a walk is dry, and that there are enough of them to find every way across, is only tested.
 - **The highlight.** If she's blocked, there's a route through the footholds once she can cross the lit crevasses, and there's none if any one of those is left out. Nothing is lit if the way is open, or if she'd have no route even with every gap crossed. That no valley's lakes bar her like that is only tested.
 - **Winning.** A valley is solved just when every section passes the check for rock, and the way is open. That the check is right is only tested.
-- **Scores.** Recording a solution sets the best score to its number of cuts, unless there's a lower one. Nothing else that's recorded changes a score, and no other valley's record is touched. Cuts that have been read from the save come back just when they keep the rules. Reading it, whole or in part, is only tested. That the page records the ice that it shows, with that ice's verdict, and follows another tab's moves, is only tested.
+- **Scores.** Recording an unmarked solution sets the best score to its number of cuts, unless there's a lower one. Nothing else that's recorded changes a score, so marked ice never earns one, and no other valley's record is touched. Recording a marked solution sets "Solved with the guide", and nothing that's recorded clears it. Cuts that have been read from the save come back just when they keep the rules, and with their mark. A whole slab is never marked. Reading the save, whole or in part, is only tested. That the page marks the ice, records the ice that it shows, with that ice's verdict and mark, and follows another tab's moves, is only tested.
+- **The advice.** There's none just when the valley is solved. Its result is a glacier, so it keeps the rules, and the sliders that it names do solve the valley. A hinted cut is set, and others are healed, just as rule 4 says. Each move either solves the valley, or makes the hinted solution, or gains a hinted cut short of the last, so no ice takes more moves than par. That the hinted cuts keep the rules one by one, so that there's always a move, is only tested, in all 9,999 valleys. So is that they solve the valley, and that the guide misses no change of sliders and picks the right one.
 - **The slab's size.** The layout that's picked has room for those 32 and 40 pixels, and never for fewer than the usual one for a wide or a tall window. That the style sheet gives the map that room, and that the mountains fill it, is only tested, in some 70 windows.
 
 The proofs are about calls that return, so they don't rule out a panic or an endless loop.
@@ -98,6 +101,9 @@ The rest is **only tested**, mostly on glaciers that are drawn at random:
 - A swing stops where the ice meets itself.
 - A cut is made where its preview was, and on the stroke that drew it, in windows of many shapes.
 - A sound save reads back as it was written. Any value in place of one of its parts costs just that part, and no stray or missing bracket, quote or comma in one record costs another valley anything.
+- No slip of one character in a mark, and no value in its place, clears it or costs anything else. A save that's cut short never has cuts without their mark.
+- The guide's sliders are the ones that a plain search finds, which judges every change in full. The sieve that speeds it up agrees with the full verdict.
+- The slowest advice that a random search could find takes about a second in Chromium on a desktop machine, and test/slowest_advice.py holds it to five. It hasn't been timed on a phone.
 - A drag that's called off leaves no trace, on the map and on each slider, by mouse and by finger.
 - Each valley made by hand can be solved on the page, and each generated one passes the same test as it's made.
 - All that the page draws and says, and its gestures, keys, undo and saving.
@@ -108,10 +114,11 @@ To check it all, run `stet prove --thorough` and `stet test --thorough --scripts
 
 | In site/src | |
 |-|-|
-| rules/ | Cuts, sections, the glacier, valleys, the hiker's route, levels, what a drag means, and reading the save |
+| rules/ | Cuts, sections, the glacier, valleys, the hiker's route, levels, what a drag means, the guide's advice, and reading the save |
 | rules/drawn.tests, rules/survey.tests | The tests' random glaciers, their measure of shared area, and their survey of the gaps |
 | game.stet | The level that's open, and the moves |
+| adviser.stet | Asks for the advice, in a worker |
 | map/ | The SVG map, and how it's fitted to the window |
-| panel/ | The goals, the selected cut's sliders and the toolbar |
+| panel/ | The goals, the selected cut's sliders, the toolbar and the guide |
 
 It uses Stet's look, icons, dialog, tabs, tooltips, shortcuts and undo. It leaves out extra/zoomable, because a drag there pans the picture, and here a drag has to cut. It leaves out toasts too, since a refusal has to show for as long as a drag is pushing against it, so that goes in the line over the map. So does the notice of a damaged save, which stays until the next save, and as a toast would cover the panel's buttons.
