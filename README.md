@@ -87,7 +87,7 @@ These are proved too:
 - **The highlight.** If she's blocked, there's a route through the footholds once she can cross the lit crevasses, and there's none if any one of those is left out. Nothing is lit if the way is open, or if she'd have no route even with every gap crossed. That no valley's lakes bar her like that is only tested.
 - **Winning.** A valley is solved just when every section passes the check for rock, and the way is open. That the check is right is only tested.
 - **Scores.** Recording an unmarked solution sets the best score to its number of cuts, unless there's a lower one. Nothing else that's recorded changes a score, so marked ice never earns one, and no other valley's record is touched. Recording a marked solution sets "Solved with the guide", and nothing that's recorded clears it. Cuts that have been read from the save come back just when they keep the rules, and with their mark. A whole slab is never marked. Reading the save, whole or in part, is only tested. That the page marks the ice, records the ice that it shows, with that ice's verdict and mark, and follows another tab's moves, is only tested.
-- **The advice.** There's none just when the valley is solved. Its result is a glacier, so it keeps the rules, and the sliders that it names do solve the valley. A hinted cut is set, and others are healed, just as rule 4 says. Each move either solves the valley, or makes the hinted solution, or gains a hinted cut short of the last, so no ice takes more moves than par. That the hinted cuts keep the rules one by one, so that there's always a move, is only tested, in all 9,999 valleys. So is that they solve the valley, and that the guide misses no change of sliders and picks the right one.
+- **The advice.** There's none just when the valley is solved. Its result is a glacier, so it keeps the rules, and if it moves sliders, that solves the valley. A hinted cut is set, and others are healed, just as rule 4 says. Each move either solves the valley, or makes the hinted solution, or gains a hinted cut short of the last, so no ice takes more moves than par. That the hinted cuts keep the rules one by one, so that there's always a move, is only tested, in all 9,999 valleys. So is that they solve the valley, and that the guide misses no change of sliders and picks the right one.
 - **The slab's size.** The layout that's picked has room for those 32 and 40 pixels, and never for fewer than the usual one for a wide or a tall window. That the style sheet gives the map that room, and that the mountains fill it, is only tested, in some 70 windows.
 
 The proofs are about calls that return, so they don't rule out a panic or an endless loop.
