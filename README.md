@@ -20,6 +20,16 @@ Escape calls off a drag, on the map or on a slider. The ice, the selected cut, U
 
 Each valley's cuts and best score are kept in the browser, and its picture in Valleys shows that ice, with its lakes and pillars. Two tabs in one valley show the same ice. Undo starts afresh on a reload, in another valley, and when another tab moves this one's ice.
 
+## Back to solved
+
+Each valley remembers one solution. Whenever a finished move leaves it solved, that ice is remembered, unless the one that's already remembered has fewer cuts. Undo, Redo and Do it are moves. Ice that a drag only passes through isn't remembered, and nor is a drag that's called off. The solution outlasts Start over, another valley and a reload, and other tabs share it.
+
+The Back to solved button, or B, puts the remembered cuts in place of the present ones, as one step for Undo, and selects cut 1. The button is only there in a valley that remembers a solution, and can't be pressed while the ice has exactly those cuts. With no button to press, B does nothing, even to a drag. Otherwise it first finishes the drag, whose ice may then be the one that's remembered.
+
+A solution is remembered with the guide's mark, or without it, and comes back as it was. So a guided solution can't earn a score by way of Start over, and the player's own isn't marked for replacing guided ice.
+
+If the save has no solution for a valley, as older ones don't, ice that was left solving it counts as remembered. A score alone doesn't.
+
 ## The guide
 
 The Guide button, or G, turns it on and off, and a reload or another valley turns it off. It advises on the ice as the last finished move left it, and outlines the result on the map. It answers within five seconds, and play goes on meanwhile. Asking changes nothing in the ice, Undo, Redo or the save. The advice is the first of these that applies:
@@ -35,7 +45,7 @@ Several notches of a slant can have one reading, so the advice says whether to r
 
 **Do it** makes the advised move, as one step for Undo, and selects the first cut that it sets. It can't be pressed during a drag, until that's let go or called off, or once the ice differs from what the advice was for. From any ice it solves the valley in no more presses than par, and it's never refused.
 
-Do it marks the ice as guided, which the panel shows. The mark is saved with the cuts, so it outlasts later moves and a reload, and other tabs share it. It goes when the slab is whole again, and Undo and Redo bring back each ice with the mark that it had. Marked ice never earns a score. If it solves the valley, Valleys says "Solved with the guide" there until there's a score, and counts it as solved in showing the next valley.
+Do it marks the ice as guided, which the panel shows. The mark is saved with the cuts, so it outlasts later moves and a reload, and other tabs share it. It goes when the slab is whole again, and Undo, Redo and Back to solved bring back each ice with the mark that it had. Marked ice never earns a score. If it solves the valley, Valleys says "Solved with the guide" there until there's a score, and counts it as solved in showing the next valley.
 
 ## The window
 
@@ -49,12 +59,13 @@ It's read in part, even if it's no longer JSON:
 
 - A valley whose cuts can't be read opens uncut, and keeps its best score. One whose score can't be read loses just that.
 - A mark that can't be read counts as set, and so does "Solved with the guide". Damage to either costs no cuts or scores. Each is only saved when it's set, and is known by its name or by its value, so it's lost only if both are.
+- A remembered solution that can't be read is dropped alone. It always says whether it's marked, and can't be read without that. One that breaks the rules, or doesn't solve its valley, counts as none.
 - A record that can't be read at all is dropped alone.
-- If two records have one valley's number, the one that solves it is kept, or else one with cuts that it allows, or else the first. So a wrong number can oust the record of a valley that wasn't left solved.
+- If two records have one valley's number, the one that solves it is kept, by its ice or its remembered solution, or else one with cuts that it allows, or else the first. So a wrong number can oust the record of a valley that remembers no solution.
 - If the open valley's number can't be read, the game opens in valley 1.
 - Text that's no save at all starts the game afresh.
 
-The page then says "Some saved progress couldn't be read." over the map, until a move or a choice of valley is saved. The damaged text is first kept in the browser as "progress.unread", or as "progress.unread.2" and so on if that's taken. There's no notice for cuts that can be read but break the rules, whose valley opens uncut, or for any other field with an unknown name, which is skipped.
+The page then says "Some saved progress couldn't be read." over the map, until a move or a choice of valley is saved. The damaged text is first kept in the browser as "progress.unread", or as "progress.unread.2" and so on if that's taken. There's no notice for cuts that can be read but break the rules, whose valley opens uncut, for a remembered solution that counts as none, or for any other field with an unknown name, which is skipped.
 
 ## What the brief left open
 
