@@ -119,8 +119,8 @@ fn step_to(take ice: Ice) {
 }
 
 fn save() {
-  (level_number, ice, is_solved) = (@number, copy @settled, @verdict.is_solved())
-  change_save(it => it.record(level_number, ice.glacier.cuts, is_solved, ice.is_guided))
+  (level_number, played, ice) = (@number, copy @level, copy @settled)
+  change_save(it => it.record(level_number, played, ice.glacier.cuts, ice.is_guided))
 }
 
 // The text may have been damaged since this tab last heard of it.

@@ -1,4 +1,5 @@
 // A damaged save is read in part.
+import json
 import test_tabs { BrowserTab, css }
 import ./player { coaching, go_to, open_game, open_with, play_solution }
 import ./rules/levels { levels }
@@ -14,6 +15,19 @@ const sound = `{"current":3,"attempts":[`
   + `{"side":"right","position":598,"slant":0,"opening":37}],"best":2}],`
   + `[3,{"cuts":[{"side":"right","position":441,"slant":0,"opening":28},`
   + `{"side":"right","position":478,"slant":0,"opening":38}],"best":2}]]}`
+
+// The same, as it's written now that each valley remembers a solution.
+fn with_solutions() -> Text {
+  var text: Text = sound
+  for level in levels[..3] {
+    cuts = json.encode(level.solution)
+    scored = `{"cuts":` + cuts + `,"best":` + "{level.par()}"
+    text =
+      text.replace(scored, scored + `,"remembered":{"is_marked":false,"solution":` + cuts + "}")
+  }
+
+  text
+}
 
 const all_scores: List<Text> = ["1 cut, par 1", "2 cuts, par 2", "2 cuts, par 2"]
 
@@ -42,7 +56,7 @@ test "a first visit gives no notice, and nor does the save that it makes" {
   }
 
   tab.reload()
-  expect not tab.is_visible(notice) and tab.stored(:local, "progress") == sound
+  expect not tab.is_visible(notice) and tab.stored(:local, "progress") == with_solutions()
   expect tab.stored_keys(:local) == ["progress"]
 }
 

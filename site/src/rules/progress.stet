@@ -1,8 +1,8 @@
-// What's kept between visits: the level that's open, and how each one was left.
+// What's kept between visits: the level that's open, how each one was left, and its solution.
 import json { Json }
 import ./cut { Cut }
 import ./glacier { Glacier, is_allowed }
-import ./level { Level }
+import ./level { Level, judge }
 
 // Levels are numbered from 1.
 pub type Number = Int where 1 <= it <= 9999
@@ -18,12 +18,18 @@ pub data Attempt {
   solved: Aid? = none,
   cuts: List<Cut> = [],
   best: Size? = none,
+  remembered: Remembered? = none,
 }
+
+// Neither field has a default, so a solution can't be read without its mark. Their names aren't an
+// Attempt's, since a damaged save is searched for those.
+pub data Remembered { is_marked: Bool, solution: List<Cut> }
 
 pub type Mark = guided
 pub type Aid = with_guide
 
 pub Attempt is Json
+pub Remembered is Json
 pub Mark is Json
 pub Aid is Json
 
@@ -36,6 +42,23 @@ pub fn Ice.new(take glacier: Glacier, is_guided: Bool) -> Ice {
   claim result.is_guided == (is_guided and glacier.cuts.size > 0)
 
   Ice { is_guided: is_guided and not glacier.cuts.is_empty(), glacier }
+}
+
+// Returns none unless the cuts keep the rules and solve the level.
+fn solved_ice(level: Level, cuts: [Cut], is_guided: Bool) -> Ice? {
+  glacier = Glacier(level.slab, cuts) catch _ { return none }
+  if not judge(glacier, level.valley(), level.pools).is_solved() { return none }
+  Ice(glacier, is_guided)
+}
+
+// Older saves remember nothing, so ice that was left solving the level stands in.
+pub fn Attempt.solution(self, level: Level) -> Ice? {
+  kept = if @remembered is some(it) { solved_ice(level, it.solution, it.is_marked) } else { none }
+  if kept is not none { kept } else { solved_ice(level, @cuts, @mark is not none) }
+}
+
+pub fn Progress.solution(self, number: Int, level: Level) -> Ice? {
+  (try @attempts.get(number)).solution(level)
 }
 
 pub fn Progress.best(self, number: Int) -> Size? { (try @attempts.get(number)).best }
@@ -55,7 +78,9 @@ pub fn Progress.first_unsolved(self, from: Number = 1) -> Number {
   number
 }
 
-pub fn Progress.record(edit self, number: Number, cuts: [Cut], is_solved: Bool, is_guided: Bool) {
+pub fn Progress.record(edit self, number: Number, level: Level, cuts: [Cut], is_guided: Bool) {
+  spec is_solved = solved_ice(level, cuts, is_guided) is not none
+
   // A best score is never lost, and only a solution can set one.
   claim if (old self).best(number) is some(before) { @best(number) is some(now) and now <= before }
   claim if not is_solved { @best(number) == (old self).best(number) }
@@ -69,7 +94,7 @@ pub fn Progress.record(edit self, number: Number, cuts: [Cut], is_solved: Bool, 
   // Any other solution scores its number of cuts, unless the level has been solved in fewer.
   claim if is_solved and not is_guided {
     @best(number) == match (old self).best(number) {
-      some(earlier) if earlier < cuts.size => earlier
+      some(fewest) if fewest < cuts.size => fewest
       else => cuts.size
     }
   }
@@ -82,9 +107,16 @@ pub fn Progress.record(edit self, number: Number, cuts: [Cut], is_solved: Bool, 
   }
 
   edit attempt = @attempts.get_or_insert(number, Attempt {})
+  earlier = attempt.solution(level)
+  latest = solved_ice(level, cuts, is_guided)
+  is_beaten = earlier is some(ice) and ice.glacier.cuts.size < cuts.size
+  kept = if latest is none or is_beaten { earlier } else { latest }
+  attempt.remembered =
+    kept.map(ice => Remembered { is_marked: ice.is_guided, solution: ice.glacier.cuts })
+
   attempt.cuts = cuts
   attempt.mark = if is_guided { :guided } else { none }
-  if not is_solved { return }
+  if latest is none { return }
   if is_guided {
     attempt.solved = :with_guide
   } else {

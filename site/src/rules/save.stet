@@ -2,13 +2,14 @@
 //
 //     {"current":2,"attempts":[[1,{"cuts":[…],"best":1}],[2,{"cuts":[…]}]]}
 //
-// A record may begin with "mark":"guided" and "solved":"with_guide".
+// A record may begin with "mark":"guided" and "solved":"with_guide", and may end with
+// "remembered":{"is_marked":false,"solution":[…]}.
 import json { Json }
 import ./cut { Cut }
 import ./glacier { Glacier }
 import ./level { judge }
 import ./levels { level_at }
-import ./progress { Attempt, Number, Progress }
+import ./progress { Attempt, Number, Progress, Remembered }
 
 // These two fields are only written when they're set, so either half of one is enough to go by.
 const mark_words = [`"mark"`, `"guided"`]
@@ -64,6 +65,7 @@ fn read_attempt(fields: [Str]) -> Attempt {
     solved: if others.any(it => has_any(it, solved_words)) { :with_guide } else { none },
     cuts: field<List<Cut>>(fields, "cuts") else [],
     best: field<Size>(fields, "best"),
+    remembered: field<Remembered>(fields, "remembered"),
   }
 }
 

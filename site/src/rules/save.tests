@@ -6,21 +6,21 @@ import ./progress { Attempt, Number }
 // An attempt with a score comes on each side of one with none, and the numbers aren't in order.
 fn sample() -> Progress {
   var saved = Progress { current: 5 }
-  saved.record(2, levels[1].solution, true, false)
-  saved.record(1, [Cut { side: :right, position: 300, slant: -20 }], false, false)
-  saved.record(5, levels[4].solution, true, false)
-  saved.record(12, [], false, false)
-  saved.record(3, levels[2].solution, true, false)
+  saved.record(2, level_at(2), levels[1].solution, false)
+  saved.record(1, level_at(1), [Cut { side: :right, position: 300, slant: -20 }], false)
+  saved.record(5, level_at(5), levels[4].solution, false)
+  saved.record(12, level_at(12), [], false)
+  saved.record(3, level_at(3), levels[2].solution, false)
   saved
 }
 
 // Valley 1 is marked, 12 was solved with the guide, 5 has both and a score, and 2 and 3 neither.
 fn guided_sample() -> Progress {
   var saved = sample()
-  saved.record(1, saved.attempts[1].cuts, false, true)
-  saved.record(12, level_at(12).solution, true, true)
-  saved.record(12, [Cut { side: :left, position: 200 }], false, false)
-  saved.record(5, levels[4].solution, true, true)
+  saved.record(1, level_at(1), saved.attempts[1].cuts, true)
+  saved.record(12, level_at(12), level_at(12).solution, true)
+  saved.record(12, level_at(12), [Cut { side: :left, position: 200 }], false)
+  saved.record(5, level_at(5), levels[4].solution, true)
   saved
 }
 
@@ -69,7 +69,7 @@ test "any value in place of one part of a save costs just that part" (
     }
     :cuts => {
       expected.attempts[5].cuts = json.try_decode<List<Cut>>(bad) else []
-      (cuts, bad)
+      (`"cuts":` + cuts, `"cuts":` + bad)
     }
     :best => {
       expected.attempts[5].best = json.try_decode<Size>(bad)

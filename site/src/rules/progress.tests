@@ -1,0 +1,85 @@
+// Which solution a valley remembers.
+import ./cut { Fork }
+import ./levels { levels }
+
+const nunataks = levels[7]
+
+const in_two: List<Cut> = [
+  Cut { side: :right, position: 216, slant: 11, opening: 24 },
+  Cut {
+    side: :left,
+    position: 488,
+    slant: 16,
+    opening: 19,
+    fork: Fork { spread: 19, opening: 28 },
+  },
+]
+
+const in_three: List<Cut> = [
+  Cut { side: :right, position: 236, opening: 28 },
+  Cut { side: :left, position: 510, opening: 32, fork: Fork { spread: 40, opening: 29 } },
+  Cut { side: :right, position: 793, opening: 31 },
+]
+
+// Ice that could be left in Nunataks, or be put in the save by hand.
+table Sketch  | solves: Bool {
+  whole       | false
+  one         | false
+  two         | true
+  three       | true
+  other_three | true
+  crossed     | false
+}
+
+fn Sketch.cuts(self) -> List<Cut> {
+  match self {
+    :whole => []
+    :one => in_two[..1]
+    :two => in_two
+    :three => in_three
+    :other_three => in_three[..2] + [Cut { ..in_three[2], position: 794 }]
+    :crossed => in_two.reversed()
+  }
+}
+
+data Drawn { sketch: Sketch, is_guided: Bool }
+
+fn recalled(saved: Progress) -> (List<Cut>, Bool)? {
+  saved.solution(8, nunataks).map(ice => (ice.glacier.cuts, ice.is_guided))
+}
+
+test "the solution that's remembered is the last of those with the fewest cuts, from any save" (
+  left: Drawn,
+  stored: Drawn?,
+  moves: List<Drawn>,
+) {
+  attempt = Attempt {
+    mark: if left.is_guided { :guided } else { none },
+    cuts: left.sketch.cuts(),
+    remembered: stored.map(it => Remembered {
+      is_marked: it.is_guided,
+      solution: it.sketch.cuts(),
+    }),
+  }
+
+  var saved = Progress { attempts: Map.of([attempt], it => (8, it)) }
+  var seen: List<Drawn> = [if stored is some(it) and it.sketch.solves { it } else { left }]
+  for move in moves {
+    saved.record(8, nunataks, move.sketch.cuts(), move.is_guided)
+    seen.push(move)
+    solutions = seen.filter(it => it.sketch.solves)
+    fewest = solutions.map(it => it.sketch.cuts().size).min()
+    last = solutions.last_where(it => it.sketch.cuts().size == fewest)
+    expect recalled(saved) == last.map(it => (it.sketch.cuts(), it.is_guided))
+  }
+}
+
+test "an older save remembers the ice that was left solving a valley, and not a score alone" {
+  sketch = Sketch.all[each(0..Sketch.all.size)]
+  var saved = Progress {}
+  saved.attempts[8] = Attempt { cuts: sketch.cuts(), best: 2 }
+  expected = if sketch.solves { some((sketch.cuts(), false)) } else { none }
+  expect recalled(saved) == expected
+  saved.record(8, nunataks, [], false)
+  expect recalled(saved) == expected
+}
