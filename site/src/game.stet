@@ -82,6 +82,9 @@ pub var is_guide_on = false
 pub live valley = @level.valley()
 pub live verdict = judge(@glacier, @valley, @level.pools)
 
+pub live solution: Ice? = @progress.solution(@number, @level)
+pub live can_go_back = @solution is some(ice) and ice.glacier.cuts != @glacier.cuts
+
 // The cut that letting go would make.
 pub live planned: Plan? = if @drag is some(:cutting(stroke)) {
   cut_along(@glacier, stroke)
@@ -241,6 +244,15 @@ pub fn start_over() {
   begin_move()
   @glacier = Glacier.uncut(@level.slab)
   settle()
+}
+
+pub fn back_to_solved() {
+  if not @can_go_back { return }
+  begin_move()
+  @chosen = 0
+
+  // That may have finished a drag, and remembered the ice that it left.
+  if @can_go_back and @solution is some(ice) { step_to(ice) }
 }
 
 pub fn undo() {

@@ -2,7 +2,7 @@
 import widgets/shortcuts { Command, Listener }
 import ./game
 
-pub type Shortcut = add | fork | switch_sides | heal | undo | redo | hint | guide | cancel
+pub type Shortcut = add | fork | switch_sides | heal | undo | redo | back_to_solved | hint | guide | cancel
 
 pub const commands: List<Command<Shortcut>> = [
   Command { id: :add, label: "Add a cut", keys: "c" },
@@ -11,6 +11,7 @@ pub const commands: List<Command<Shortcut>> = [
   Command { id: :heal, label: "Heal the cut", keys: "backspace" },
   Command { id: :undo, label: "Undo", keys: "mod+z" },
   Command { id: :redo, label: "Redo", keys: "mod+shift+z" },
+  Command { id: :back_to_solved, label: "Back to solved", keys: "b" },
   Command { id: :hint, label: "Show a hint", keys: "h" },
   Command { id: :guide, label: "Turn the guide on or off", keys: "g" },
   Command { id: :cancel, label: "Call off a drag", keys: "escape" },
@@ -27,6 +28,7 @@ pub fn press(event: KeyEvent) {
     :heal => game.change_selected(:heal)
     :undo => game.undo()
     :redo => game.redo()
+    :back_to_solved => game.back_to_solved()
     :hint => game.next_hint()
     :guide => game.toggle_guide()
     :cancel => game.cancel_drag()

@@ -31,6 +31,11 @@ pub fn drag(tab: BrowserTab, from: (F64, F64), to: (F64, F64)) {
   tab.pointer_up()
 }
 
+// The thumb is 16 pixels wide, and its middle runs from 0 to 90 degrees.
+pub fn point_at_opening(tab: BrowserTab, degrees: F64) {
+  tab.point_at("Opening", 8.0 + (tab.bounding_box("Opening").width - 16.0) * degrees / 90.0, 12.0)
+}
+
 // In the first valley, this cuts from the left at 41.5 m, and leaves a hinge at (545, 290).
 pub fn cut_first_valley(tab: BrowserTab) { drag(tab, (545.0, 180.0), (545.0, 260.0)) }
 

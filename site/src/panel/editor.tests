@@ -1,7 +1,7 @@
 import test_tabs { BrowserTab, css, wait }
 import ../player {
   coaching, cut_first_valley, go_to, make_cut, open_game, open_touch_screen, placement, point_at,
-  start_drag,
+  point_at_opening, start_drag,
 }
 import ../rules/cut { Cut }
 
@@ -143,11 +143,6 @@ fn slide(tab: BrowserTab, ending: Ending, path: [F64]) {
       tab.finger_move("Opening", x, 12.0)
     }
   }
-}
-
-// The thumb is 16 pixels wide, and its middle runs from 0 to 90 degrees.
-fn point_at_opening(tab: BrowserTab, degrees: F64) {
-  tab.point_at("Opening", 8.0 + (tab.bounding_box("Opening").width - 16.0) * degrees / 90.0, 12.0)
 }
 
 fn open_by_ten_degrees() -> BrowserTab {

@@ -3,6 +3,11 @@ import icons { Icon }
 import ../game
 
 pub view Toolbar() {
+  if game.solution is not none {
+    <button class="small back" disabled={not game.can_go_back} on.click={game.back_to_solved()}>
+      <Icon name={icons.history}/>"Back to solved"
+    </button>
+  }
   <div class="toolbar">
     <button
       class="ghost icon"

@@ -4,7 +4,7 @@ import ./levels { levels }
 
 const nunataks = levels[7]
 
-const in_two: List<Cut> = [
+pub const in_two: List<Cut> = [
   Cut { side: :right, position: 216, slant: 11, opening: 24 },
   Cut {
     side: :left,
@@ -15,7 +15,7 @@ const in_two: List<Cut> = [
   },
 ]
 
-const in_three: List<Cut> = [
+pub const in_three: List<Cut> = [
   Cut { side: :right, position: 236, opening: 28 },
   Cut { side: :left, position: 510, opening: 32, fork: Fork { spread: 40, opening: 29 } },
   Cut { side: :right, position: 793, opening: 31 },

@@ -1,0 +1,220 @@
+// Each valley remembers a solution, and Back to solved brings it back.
+import test_tabs { BrowserTab, css }
+import ./player {
+  advice, coaching, go_to, is_marked, make_cut, open_game, open_with, play_solution, point_at,
+  point_at_opening, score, start_drag,
+}
+import ./rules/cut { Cut }
+import ./rules/levels { levels }
+import ./rules/progress { in_three, in_two }
+
+with test_tabs
+
+const back = "Back to solved"
+
+// This is from before solutions were remembered.
+const older_save = `{"current":1,"attempts":[[1,`
+  + `{"cuts":[{"side":"left","position":415,"slant":0,"opening":29}],"best":1}]]}`
+
+fn open_first_crack(opening: Int) -> BrowserTab {
+  tab = open_game()
+  make_cut(tab, Cut { side: :left, position: 415, opening })
+  tab
+}
+
+fn readings(tab: BrowserTab) -> List<Text> { tab.texts(css(".reading")) }
+
+fn praise(tab: BrowserTab) -> Text { tab.texts(css(".victory strong")).join("") }
+
+fn ice(tab: BrowserTab) -> Text? { tab.attribute(css(".ice-shadow"), "d") }
+
+fn selected(tab: BrowserTab) -> List<Text> { tab.texts(css("[role=tab][aria-selected=true]")) }
+
+test "the button comes with the first solution, and brings it back as one step for Undo" {
+  tab = open_game()
+  tab.press("b")
+  expect not tab.is_visible(back)
+    and tab.is_visible("The slab is whole.")
+    and tab.is_disabled("Undo")
+  make_cut(tab, Cut { side: :left, position: 415, opening: 29 })
+  expect tab.is_disabled(back)
+  tab.type("Opening", "10")
+  tab.click(back)
+  expect readings(tab) == ["29°", "41.5 m", "square"] and praise(tab) == "Solved on par, in 1 cut"
+  expect tab.is_disabled(back)
+  tab.press("b")
+  tab.click("Undo")
+  expect tab.value("Opening") == "10"
+  tab.click("Redo")
+  expect tab.value("Opening") == "29"
+}
+
+test "the later of two solutions outlasts Start over, another valley and a reload" {
+  tab = open_first_crack(29)
+  for opening in ["33", "60"] { tab.type("Opening", opening) }
+  tab.click("Start over")
+  go_to(tab, "The Dogleg")
+  expect not tab.is_visible(back)
+  go_to(tab, "First Crack")
+  tab.reload()
+  whole = ice(tab)
+  tab.click("Valleys")
+  expect tab.attribute(css(".tile[aria-label='First Crack'] .ice"), "d") == whole
+  tab.click("Close")
+  tab.press("b")
+  expect readings(tab) == ["33°", "41.5 m", "square"] and selected(tab) == ["Cut 1"]
+  tab.click("Undo")
+  expect tab.is_visible("The slab is whole.")
+}
+
+test "a solution with more cuts doesn't replace one with fewer, even by Undo" {
+  tab = open_game()
+  go_to(tab, "Nunataks")
+  play_solution(tab, in_two)
+  two = ice(tab)
+  expect praise(tab) == "Solved under par, in 2 cuts"
+  tab.click("Start over")
+  play_solution(tab, in_three)
+  three = ice(tab)
+  expect praise(tab) == "Solved on par, in 3 cuts" and selected(tab) == ["Cut 3"]
+  tab.click(back)
+  expect ice(tab) == two and selected(tab) == ["Cut 1"]
+  tab.click("Undo")
+  expect ice(tab) == three
+  tab.click(back)
+  expect ice(tab) == two
+  tab.click("Cut 2")
+  tab.press("b")
+  expect selected(tab) == ["Cut 2"]
+}
+
+test "Undo and Redo are moves, so a solution that they bring back is the later one" {
+  tab = open_first_crack(29)
+  tab.type("Opening", "33")
+  tab.click("Undo")
+  redoes = each(false, true)
+  if redoes { tab.click("Redo") }
+  tab.click("Start over")
+  tab.click(back)
+  expect tab.value("Opening") == if redoes { "33" } else { "29" }
+}
+
+fn drag_opening(tab: BrowserTab, from: F64, to: F64) {
+  point_at_opening(tab, from)
+  tab.pointer_down()
+  point_at_opening(tab, to)
+}
+
+test "a drag that's called off, or only passes through a solution, isn't remembered" {
+  tab = open_first_crack(10)
+  drag_opening(tab, 10.0, 29.0)
+  expect tab.value("Opening") == "29"
+  tab.press("b")
+  tab.press("escape")
+  tab.pointer_up()
+  expect tab.value("Opening") == "10" and not tab.is_visible(back)
+  drag_opening(tab, 10.0, 29.0)
+  point_at_opening(tab, 60.0)
+  tab.pointer_up()
+  expect tab.value("Opening") == "60" and not tab.is_visible(back)
+}
+
+test "B finishes a drag first, and so brings back its ice if that solves the valley" {
+  (dragged, brought_back, undone) = each((60, "29", "60"), (33, "33", "10"))
+  tab = open_first_crack(29)
+  tab.type("Opening", "10")
+  drag_opening(tab, 10.0, F64(dragged))
+  tab.press("b")
+  tab.pointer_up()
+  expect tab.value("Opening") == brought_back and praise(tab) == "Solved on par, in 1 cut"
+  tab.click("Undo")
+  expect tab.value("Opening") == undone
+}
+
+test "B ends a swing on the map, and Undo still has the keyboard once the button is disabled" {
+  tab = open_first_crack(29)
+  tab.type("Opening", "0")
+  start_drag(tab, (845.0, 250.0), (845.0, 300.0))
+  swung = ice(tab)
+  tab.press("b")
+  point_at(tab, 845.0, 600.0)
+  tab.pointer_up()
+  expect tab.value("Opening") == "29"
+  tab.click("Undo")
+  tab.click(back)
+  tab.press("control+z")
+  expect ice(tab) == swung
+}
+
+test "two tabs share the solution" {
+  first = open_game()
+  go_to(first, "The Dogleg")
+  play_solution(first, levels[1].solution)
+  solved = ice(first)
+  second = open_game()
+  second.click("Start over")
+  expect first.is_visible("The slab is whole.") and first.is_enabled(back)
+  first.click(back)
+  for tab in [first, second] {
+    expect ice(tab) == solved
+      and praise(tab) == "Solved on par, in 2 cuts"
+      and tab.is_disabled(back)
+  }
+}
+
+test "an older save's ice is remembered if it solves the valley, and its score isn't enough" {
+  tab = open_with(older_save)
+  expect tab.is_disabled(back)
+  tab.click("Start over")
+  tab.reload()
+  tab.click(back)
+  expect readings(tab) == ["29°", "41.5 m", "square"]
+  unsolved = open_with(older_save.replace("29", "10"))
+  expect not unsolved.is_visible(back) and score(unsolved, 1) == "1 cut, par 1"
+}
+
+test "a guided solution comes back with its mark, so it earns no score by way of Start over" {
+  is_older = each(false, true)
+  tab = if is_older {
+    open_with(
+      older_save
+        .replace(`"cuts"`, `"mark":"guided","solved":"with_guide","cuts"`)
+        .replace(`,"best":1`, "")
+    )
+  } else {
+    open_first_crack(10)
+  }
+
+  if not is_older { follow_guide(tab) }
+  tab.click("Start over")
+  tab.reload()
+  tab.click(back)
+  expect is_marked(tab) and praise(tab) == "Solved with the guide, in 1 cut"
+  tab.type("Opening", "30")
+  expect score(tab, 1) == "Solved with the guide"
+}
+
+fn follow_guide(tab: BrowserTab) {
+  tab.press("g")
+  _ = advice(tab)
+  tab.click("Do it")
+}
+
+test "the player's own solution comes back unmarked, and Undo gives the guided ice its mark" {
+  tab = open_game()
+  go_to(tab, "Nunataks")
+  play_solution(tab, in_two)
+  tab.click("Start over")
+  follow_guide(tab)
+  expect is_marked(tab)
+  tab.click(back)
+  expect not is_marked(tab) and praise(tab) == "Solved under par, in 2 cuts"
+  tab.click("Undo")
+  expect is_marked(tab)
+}
+
+test "the help lists B" {
+  tab = open_game()
+  tab.click("How to play")
+  expect tab.is_visible(back) and tab.has_text(css("dialog kbd", text: "B"), "B")
+}
