@@ -213,6 +213,32 @@ test "the player's own solution comes back unmarked, and Undo gives the guided i
   expect is_marked(tab)
 }
 
+test "a remembered solution that's wrong counts as none, and one that can't be read gets the notice" {
+  sound = `{"is_marked":false,"solution":[{"side":"left","position":415,"slant":0,"opening":29}]}`
+  (bad, has_notice) = each(
+    (sound.replace("29", "60"), false),
+    (sound.replace("415", "15"), false),
+    (sound.replace("29", "91"), true),
+    (Text(`"oops"`), true),
+    (Text("oops"), true),
+  )
+
+  tab = open_first_crack(29)
+  tab.type("Opening", "10")
+  save = tab.stored(:local, "progress") else ""
+  expect save.contains(sound)
+  tab.store(:local, "progress", save.replace(sound, bad), is_heard: false)
+  tab.reload()
+  tab.press("b")
+  expect not tab.is_visible(back)
+    and tab.is_visible("Some saved progress couldn't be read.") == has_notice
+  expect tab.value("Opening") == "10" and score(tab, 1) == "1 cut, par 1"
+  tab.type("Opening", "33")
+  tab.click("Start over")
+  tab.click(back)
+  expect tab.value("Opening") == "33"
+}
+
 test "the help lists B" {
   tab = open_game()
   tab.click("How to play")

@@ -7,13 +7,13 @@
 import json { Json }
 import ./cut { Cut }
 import ./glacier { Glacier }
-import ./level { judge }
 import ./levels { level_at }
 import ./progress { Attempt, Number, Progress, Remembered }
 
-// These two fields are only written when they're set, so either half of one is enough to go by.
+// These three fields are only written when they're set, so either half of one is enough to go by.
 const mark_words = [`"mark"`, `"guided"`]
 const solved_words = [`"solved"`, `"with_guide"`]
+const remembered_words = [`"remembered"`, `"is_marked"`]
 
 // Returns none if anything is damaged. Both fields have defaults, but an object with neither of
 // them is no save.
@@ -21,9 +21,10 @@ pub fn read_whole(text: Str) -> Progress? {
   if not text.contains(`"current"`) and not text.contains(`"attempts"`) { return none }
   saved = try json.try_decode<Progress>(text)
 
-  // The decoder would take a null or a misspelt name for no mark.
+  // The decoder would take a null or a misspelt name for no mark, or no solution.
   is_whole = has_each(text, mark_words, saved.attempts.count((_, it) => it.mark is not none))
     and has_each(text, solved_words, saved.attempts.count((_, it) => it.solved is not none))
+    and has_each(text, remembered_words, saved.attempts.count((_, it) => it.remembered is not none))
   if is_whole { saved } else { none }
 }
 
@@ -39,15 +40,17 @@ pub fn salvage(text: Str) -> Progress {
   outermost = members(open_object(text) else "")
   var found = Progress { current: field<Number>(outermost, "current") else 1 }
 
-  // Whatever stands in the place of the open valley's number, or of a mark, it's no record.
+  // Whatever stands in the place of the open valley's number, or of a mark, it's no record. Nor is
+  // anything inside a record that ends as it should.
   var passed = size_before(outermost, "attempts")
   for at, byte in text.bytes {
     if byte != '[' or at < passed { continue }
     (number, inside) = open_record(text[at + 1..]) else continue
     fields = record_fields(inside)
-    attempt = read_attempt(fields)
+    attempt = read_attempt(inside, fields)
     if attempt == Attempt {} and not fields.any(it => is_named(it, "cuts")) { continue }
-    passed = text.size - inside.size + size_before(fields, "cuts")
+    passed =
+      text.size - inside.size + (closed_size(inside, fields) else size_before(fields, "cuts"))
     if found.attempts.get(number) is some(rival) and fit(number, rival) >= fit(number, attempt) {
       continue
     }
@@ -58,15 +61,45 @@ pub fn salvage(text: Str) -> Progress {
   found
 }
 
-fn read_attempt(fields: [Str]) -> Attempt {
-  others = fields.filter(it => not is_named(it, "cuts") and not is_named(it, "best"))
+fn read_attempt(inside: Str, fields: [Str]) -> Attempt {
+  // A field that's left open runs on into the next records, whose marks are their own.
+  others = fields.filter(
+    it => not ["cuts", "best", "remembered"].any(name => is_named(it, name))
+      and not starts_record(it)
+  )
   Attempt {
     mark: if others.any(it => has_any(it, mark_words)) { :guided } else { none },
     solved: if others.any(it => has_any(it, solved_words)) { :with_guide } else { none },
     cuts: field<List<Cut>>(fields, "cuts") else [],
     best: field<Size>(fields, "best"),
-    remembered: field<Remembered>(fields, "remembered"),
+    remembered: field<Remembered>(fields, "remembered") else hidden_solution(inside),
   }
+}
+
+// A stray quote or bracket in the cuts or the score would hide the remembered solution. So this
+// looks for its name, as far as the next record, or that record's cuts if its start is damaged too.
+fn hidden_solution(inside: Str) -> Remembered? {
+  var cuts_seen = 0
+  for at, byte in inside.bytes {
+    if byte is not '[' | '"' { continue }
+    rest = inside[at..]
+    if rest.starts_with(`"cuts"`) { cuts_seen += 1 }
+    if starts_record(rest) or cuts_seen > 1 { break }
+    if rest.starts_with(`"remembered"`) { return field<Remembered>(members(rest), "remembered") }
+  }
+
+  none
+}
+
+// How much text the fields take, if the record's own brace and bracket come straight after them.
+fn closed_size(inside: Str, fields: [Str]) -> Int? {
+  size = fields.join(",").size
+  after = try inside[size..].strip_prefix("}")
+  if after.trim_start().starts_with("]") { size } else { none }
+}
+
+fn starts_record(text: Str) -> Bool {
+  text.trim_start().strip_prefix("[") is some(rest) and open_record(rest) is not none
 }
 
 // Starts just after a record's opening bracket, and returns its number and the text after its
@@ -100,8 +133,8 @@ fn has_record(text: Str) -> Bool {
 // that it allows.
 fn fit(number: Number, attempt: Attempt) -> (Bool, Bool) {
   level = level_at(number)
-  glacier = Glacier(level.slab, attempt.cuts) catch _ { return (false, false) }
-  (judge(glacier, level.valley(), level.pools).is_solved(), not attempt.cuts.is_empty())
+  glacier = Glacier(level.slab, attempt.cuts) catch _ { Glacier.uncut(level.slab) }
+  (attempt.solution(level) is not none, not glacier.cuts.is_empty())
 }
 
 fn field<T: Json>(fields: [Str], name: Str) -> T? {

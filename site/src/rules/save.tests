@@ -1,7 +1,7 @@
 import json { Sample }
 import ./cut { Cut }
 import ./levels { level_at, levels }
-import ./progress { Attempt, Number }
+import ./progress { Attempt, Number, Remembered }
 
 // An attempt with a score comes on each side of one with none, and the numbers aren't in order.
 fn sample() -> Progress {
@@ -87,6 +87,7 @@ test "any value in place of one part of a save costs just that part" (
 test "junk that only has a record's shape isn't one" {
   expect salvage(`{"attempts":[[[5,{}]],[6,{"a":1}],?]}`) == Progress {}
   expect salvage(`{"current":[12,{"best":0}],"attempts":[]}`) == Progress {}
+  expect salvage(`{"attempts":[[5,{"cuts":[12,{"best":0}]}]]}`).attempts.keys() == [5]
 }
 
 // The digits are left out here, since a record with another valley's number has its own test.
@@ -176,4 +177,75 @@ test "damage to a save that has no marks makes none" {
     found = read(text[..at] + slip + text[at + 1..])
     expect found.attempts.all((_, it) => it.mark is none and it.solved is none)
   }
+}
+
+// The text of valley `number`'s remembered solution is changed, and nothing else.
+fn with_remembered(saved: Progress, number: Int, bad: Str) -> Text {
+  (record, name) = (record_of(saved, number), `"remembered":`)
+  json.encode(saved).replace(record, "{record.cut_text(name).0}{name}{bad}}]")
+}
+
+fn without_remembered(take saved: Progress, number: Int) -> Progress {
+  saved.attempts[number].remembered = none
+  saved
+}
+
+test "any other value in place of a remembered solution is damage that costs just that" (
+  junk: Sample,
+) {
+  saved = guided_sample()
+  others = [
+    "null",
+    "",
+    "oops",
+    `"oops"`,
+    `"guided"`,
+    `{"solution":[]}`,
+    `[1,{"cuts":[]}]`,
+    `[7,{"best":0}]`,
+  ]
+  for bad in [junk.tree().json()] + others.map(it => Text(it)) {
+    if json.try_decode<Remembered>(bad) is not none { continue }
+    damaged = with_remembered(saved, 2, bad)
+    expect read_whole(damaged) is none and salvage(damaged) == without_remembered(saved, 2)
+  }
+}
+
+// Valley 2 has no mark, and comes before one that has.
+test "a remembered solution that's cut short, or has a slip in it, costs nothing else" {
+  (saved, number) = (guided_sample(), each(2, 5, 12, 3))
+  sound = json.encode(saved.attempts[number].remembered)
+  for at in 0..sound.size {
+    // The record's own brace does for the last one.
+    expected = if at == sound.size - 1 { saved } else { without_remembered(saved, number) }
+    expect read(with_remembered(saved, number, sound[..at])) == expected
+    for slip in ["", "[", "]", "\{", "}", `"`, ",", ":", `\`, "x", " "] {
+      for resumes in [at, at + 1] {
+        found = read(with_remembered(saved, number, sound[..at] + slip + sound[resumes..]))
+        expect without_remembered(found, number) == without_remembered(saved, number)
+        expect found.attempts[number].remembered is not some(it)
+          or it.is_marked == (number is 5 | 12)
+      }
+    }
+  }
+}
+
+test "no slip of one character in a valley's cuts or score costs its remembered solution" {
+  (saved, number) = (guided_sample(), each(2, 5, 12, 3))
+  (text, record) = (json.encode(saved), record_of(saved, number))
+  for at in record.cut('{').0.size + 1..record.cut_text(`"remembered"`).0.size {
+    for slip in ["", "[", "]", "\{", "}", `"`, ",", ":", `\`, "x", " "] {
+      for resumes in [at, at + 1] {
+        found = read(text.replace(record, record[..at] + slip + record[resumes..]))
+        expect found.attempts.get(number)?.remembered == saved.attempts[number].remembered
+      }
+    }
+  }
+}
+
+test "a record with the wrong number doesn't oust one that remembers a solution" {
+  var saved = sample()
+  saved.record(5, level_at(5), [], false)
+  damaged = json.encode(saved).replace("[1,", "[5,") + "?"
+  expect keeps_the_others(salvage(damaged), saved, 1)
 }
