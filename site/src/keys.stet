@@ -2,7 +2,17 @@
 import widgets/shortcuts { Command, Listener }
 import ./game
 
-pub type Shortcut = add | fork | switch_sides | heal | undo | redo | back_to_solved | hint | guide | cancel
+pub type Shortcut =
+  | add
+  | fork
+  | switch_sides
+  | heal
+  | undo
+  | redo
+  | back_to_solved
+  | hint
+  | guide
+  | cancel
 
 pub const commands: List<Command<Shortcut>> = [
   Command { id: :add, label: "Add a cut", keys: "c" },

@@ -44,8 +44,19 @@ pub fn Ice.new(take glacier: Glacier, is_guided: Bool) -> Ice {
   Ice { is_guided: is_guided and not glacier.cuts.is_empty(), glacier }
 }
 
-// Returns none unless the cuts keep the rules and solve the level.
+// The cuts keep the rules, and solve the level.
+spec fn solves(level: Level, cuts: [Cut]) -> Bool {
+  glacier = Glacier(level.slab, cuts) catch _ { return false }
+  judge(glacier, level.valley(), level.pools).is_solved()
+}
+
+spec fn is_made_of(ice: Ice?, cuts: [Cut], is_guided: Bool) -> Bool {
+  ice is some(it) and it.glacier.cuts == cuts and it.is_guided == (is_guided and cuts.size > 0)
+}
+
 fn solved_ice(level: Level, cuts: [Cut], is_guided: Bool) -> Ice? {
+  claim if solves(level, cuts) { is_made_of(result, cuts, is_guided) } else { result is none }
+
   glacier = Glacier(level.slab, cuts) catch _ { return none }
   if not judge(glacier, level.valley(), level.pools).is_solved() { return none }
   Ice(glacier, is_guided)
@@ -53,11 +64,23 @@ fn solved_ice(level: Level, cuts: [Cut], is_guided: Bool) -> Ice? {
 
 // Older saves remember nothing, so ice that was left solving the level stands in.
 pub fn Attempt.solution(self, level: Level) -> Ice? {
+  claim match @remembered {
+    some(it) if solves(level, it.solution) => is_made_of(result, it.solution, it.is_marked)
+    _ if solves(level, @cuts) => is_made_of(result, @cuts, @mark is not none)
+    else => result is none
+  }
+
   kept = if @remembered is some(it) { solved_ice(level, it.solution, it.is_marked) } else { none }
   if kept is not none { kept } else { solved_ice(level, @cuts, @mark is not none) }
 }
 
 pub fn Progress.solution(self, number: Int, level: Level) -> Ice? {
+  // Whatever the save holds, what's brought back solves this level.
+  claim if result is some(ice) {
+    identical(ice.glacier.slab, level.slab)
+      and judge(ice.glacier, level.valley(), level.pools).is_solved()
+  }
+
   (try @attempts.get(number)).solution(level)
 }
 
@@ -79,14 +102,14 @@ pub fn Progress.first_unsolved(self, from: Number = 1) -> Number {
 }
 
 pub fn Progress.record(edit self, number: Number, level: Level, cuts: [Cut], is_guided: Bool) {
-  spec is_solved = solved_ice(level, cuts, is_guided) is not none
+  spec is_solved = solves(level, cuts)
 
   // A best score is never lost, and only a solution can set one.
   claim if (old self).best(number) is some(before) { @best(number) is some(now) and now <= before }
   claim if not is_solved { @best(number) == (old self).best(number) }
   claim every other: Int { other == number or @best(other) == (old self).best(other) }
 
-  // Marked ice never earns a score. If it's a solution, that's remembered for good.
+  // Marked ice never earns a score. If it's a solution, that's noted for good.
   claim if is_guided { @best(number) == (old self).best(number) }
   claim @was_solved_with_guide(number)
     == ((old self).was_solved_with_guide(number) or (is_solved and is_guided))
@@ -99,6 +122,20 @@ pub fn Progress.record(edit self, number: Number, level: Level, cuts: [Cut], is_
     }
   }
 
+  // A solution is remembered with its mark, unless the one that's remembered has fewer cuts.
+  spec was = (old self).solution(number, level)
+  claim match was {
+    some(ice) if not is_solved or ice.glacier.cuts.size < cuts.size =>
+      is_made_of(@solution(number, level), ice.glacier.cuts, ice.is_guided)
+    _ if is_solved => is_made_of(@solution(number, level), cuts, is_guided)
+    else => @solution(number, level) is none
+  }
+
+  // No move loses a solution, except by making another with as few cuts.
+  claim if was is some(before) {
+    @solution(number, level) is some(now) and now.glacier.cuts.size <= before.glacier.cuts.size
+  }
+
   // The level's cuts are kept with their mark, and nothing else changes.
   claim @attempts.get(number)?.cuts == some(cuts) and @current == old @current
   claim @is_marked(number) == is_guided
@@ -106,14 +143,14 @@ pub fn Progress.record(edit self, number: Number, level: Level, cuts: [Cut], is_
     other == number or @attempts.get(other) == (old @attempts).get(other)
   }
 
-  edit attempt = @attempts.get_or_insert(number, Attempt {})
-  earlier = attempt.solution(level)
+  earlier = @solution(number, level)
   latest = solved_ice(level, cuts, is_guided)
   is_beaten = earlier is some(ice) and ice.glacier.cuts.size < cuts.size
   kept = if latest is none or is_beaten { earlier } else { latest }
+
+  edit attempt = @attempts.get_or_insert(number, Attempt {})
   attempt.remembered =
     kept.map(ice => Remembered { is_marked: ice.is_guided, solution: ice.glacier.cuts })
-
   attempt.cuts = cuts
   attempt.mark = if is_guided { :guided } else { none }
   if latest is none { return }
