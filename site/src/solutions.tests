@@ -1,7 +1,8 @@
 // Each valley remembers a solution, and Back to solved brings it back.
+import random
 import test_tabs { BrowserTab, css }
 import ./player {
-  advice, coaching, go_to, is_marked, make_cut, open_game, open_with, play_solution, point_at,
+  advice, go_to, is_marked, make_cut, open_game, open_with, play_solution, point_at,
   point_at_opening, score, start_drag,
 }
 import ./rules/cut { Cut }
@@ -237,6 +238,32 @@ test "a remembered solution that's wrong counts as none, and one that can't be r
   tab.click("Start over")
   tab.click(back)
   expect tab.value("Opening") == "33"
+}
+
+test "whatever two tabs do, B solves the valley in as few cuts as ever, and one Undo takes it back" {
+  set_time_limit(120s)
+  var dice = random.new(each(0..3))
+  tabs = [open_game(), open_game()]
+  for tab in tabs { go_to(tab, "Meltwater") }
+  play_solution(tabs[0], [Cut { side: :left, position: 120 }] + levels[5].solution)
+  keys = ["c", "s", "backspace", "control+z", "control+shift+z", "b"]
+  var fewest = 3
+  for _ in 0..15 {
+    tabs[dice.below(2)].press(keys[dice.below(keys.size)])
+    tab = tabs[dice.below(2)]
+    is_solved = tab.count(css(".goals .met")) == 2
+    if is_solved { fewest = min(fewest, tab.count(css("[role=tab]"))) }
+    if tab.is_disabled(back) {
+      expect is_solved
+      continue
+    }
+
+    before = ice(tab)
+    tab.press("b")
+    expect praise(tab) != "" and tab.count(css("[role=tab]")) == fewest
+    tab.press("control+z")
+    expect tabs.all(it => ice(it) == before)
+  }
 }
 
 test "the help lists B" {
