@@ -18,7 +18,7 @@ Ice that's on rock turns red, and a gap that stops the hiker turns yellow. The p
 
 Escape calls off a drag, on the map or on a slider. The ice, the selected cut, Undo, Redo and the score are as they were before it, and the rest of that drag does nothing. A change by the arrow keys is a finished move, and a key that makes a move in the middle of a drag finishes what's been dragged so far. An interrupted touch is called off on the map, and kept on a slider.
 
-Each valley's cuts and best score are kept in the browser, and its picture in Valleys shows that ice, with its lakes and pillars. Two tabs in one valley show the same ice. Undo starts afresh on a reload, in another valley, and when another tab moves this one's ice.
+Each valley's cuts, best score and remembered solution are kept in the browser, and its picture in Valleys shows the ice as it was left, with its lakes and pillars. Two tabs in one valley show the same ice. Undo starts afresh on a reload, in another valley, and when another tab moves this one's ice.
 
 ## Back to solved
 
@@ -57,9 +57,9 @@ At the browser's usual size of text, the slab is at least 32 pixels wide in any 
 
 It's read in part, even if it's no longer JSON:
 
-- A valley whose cuts can't be read opens uncut, and keeps its best score. One whose score can't be read loses just that.
+- A valley whose cuts can't be read opens uncut, and keeps its best score and its remembered solution. One whose score can't be read loses just that.
 - A mark that can't be read counts as set, and so does "Solved with the guide". Damage to either costs no cuts or scores. Each is only saved when it's set, and is known by its name or by its value, so it's lost only if both are.
-- A remembered solution that can't be read is dropped alone. It always says whether it's marked, and can't be read without that. One that breaks the rules, or doesn't solve its valley, counts as none.
+- A remembered solution that can't be read is dropped alone. It always says whether it's marked, and can't be read without that. It too is known by its name or its value. One that breaks the rules, or doesn't solve its valley, counts as none.
 - A record that can't be read at all is dropped alone.
 - If two records have one valley's number, the one that solves it is kept, by its ice or its remembered solution, or else one with cuts that it allows, or else the first. So a wrong number can oust the record of a valley that remembers no solution.
 - If the open valley's number can't be read, the game opens in valley 1.
@@ -97,7 +97,8 @@ These are proved too:
 - **The route.** The way is open just when there's a route through the footholds, and each foothold is where its section puts it. An open route goes from the camp to the flag, and no step on it is over 1 m, measured on the ice as it lies. That the footholds are on firm ice, that a step's two are on the lips of one crevasse, that a walk is dry, and that there are enough of them to find every way across, is only tested.
 - **The highlight.** If she's blocked, there's a route through the footholds once she can cross the lit crevasses, and there's none if any one of those is left out. Nothing is lit if the way is open, or if she'd have no route even with every gap crossed. That no valley's lakes bar her like that is only tested.
 - **Winning.** A valley is solved just when every section passes the check for rock, and the way is open. That the check is right is only tested.
-- **Scores.** Recording an unmarked solution sets the best score to its number of cuts, unless there's a lower one. Nothing else that's recorded changes a score, so marked ice never earns one, and no other valley's record is touched. Recording a marked solution sets "Solved with the guide", and nothing that's recorded clears it. Cuts that have been read from the save come back just when they keep the rules, and with their mark. A whole slab is never marked. Reading the save, whole or in part, is only tested. That the page marks the ice, records the ice that it shows, with that ice's verdict and mark, and follows another tab's moves, is only tested.
+- **Scores.** Recording an unmarked solution sets the best score to its number of cuts, unless there's a lower one. Nothing else that's recorded changes a score, so marked ice never earns one, and no other valley's record is touched. Recording a marked solution sets "Solved with the guide", and nothing that's recorded clears it. Cuts that have been read from the save come back just when they keep the rules, and with their mark. A whole slab is never marked. Reading the save, whole or in part, is only tested. That the page marks the ice, records the ice that it shows, with that ice's valley and mark, and follows another tab's moves, is only tested.
+- **The remembered solution.** Whatever the save holds, the ice that it gives for Back to solved keeps the rules and solves the valley. It's the saved solution if that's sound, or else the ice that was left if that's a solution, each with its own mark. Recording a solution remembers it, with its mark, unless the remembered one has fewer cuts, and recording any other ice leaves that as it was. So nothing that's recorded loses a solution, except for another with as few cuts. That the page records just the finished moves, and that the button and B put that ice in place as one step for Undo, is only tested.
 - **The advice.** There's none just when the valley is solved. Its result is a glacier, so it keeps the rules, and if it moves sliders, that solves the valley. A hinted cut is set, and others are healed, just as rule 4 says. Each move either solves the valley, or makes the hinted solution, or gains a hinted cut short of the last, so no ice takes more moves than par. That the hinted cuts keep the rules one by one, so that there's always a move, is only tested, in all 9,999 valleys. So is that they solve the valley, and that the guide misses no change of sliders and picks the right one.
 - **The slab's size.** The layout that's picked has room for those 32 and 40 pixels, and never for fewer than the usual one for a wide or a tall window. That the style sheet gives the map that room, and that the mountains fill it, is only tested, in some 70 windows.
 
@@ -113,6 +114,7 @@ The rest is **only tested**, mostly on glaciers that are drawn at random:
 - A cut is made where its preview was, and on the stroke that drew it, in windows of many shapes.
 - A sound save reads back as it was written. Any value in place of one of its parts costs just that part, and no stray or missing bracket, quote or comma in one record costs another valley anything.
 - No slip of one character in a mark, and no value in its place, clears it or costs anything else. A save that's cut short never has cuts without their mark.
+- No slip of one character in a remembered solution costs anything else, or changes its mark. Nor does one in the valley's cuts or score cost the solution.
 - The guide's sliders are the ones that a plain search finds, which judges every change in full. The sieve that speeds it up agrees with the full verdict.
 - The slowest advice that a random search could find takes about a second in Chromium on a desktop machine, and test/slowest_advice.py holds it to five. It hasn't been timed on a phone.
 - A drag that's called off leaves no trace, on the map and on each slider, by mouse and by finger.
