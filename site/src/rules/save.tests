@@ -249,3 +249,10 @@ test "a record with the wrong number doesn't oust one that remembers a solution"
   damaged = json.encode(saved).replace("[1,", "[5,") + "?"
   expect keeps_the_others(salvage(damaged), saved, 1)
 }
+
+test "a remembered solution whose name is misspelt is damage too" {
+  saved = guided_sample()
+  record = record_of(saved, 5)
+  damaged = json.encode(saved).replace(record, record.replace("remembered", "remembred"))
+  expect read_whole(damaged) is none and salvage(damaged) == without_remembered(saved, 5)
+}
