@@ -82,27 +82,32 @@ The page then says "Some saved progress couldn't be read." over the map, until a
 
 ## The rules, and how they're kept
 
-The rules are in site/src/rules, which has no page in it. The page's ice is a `Glacier`, and these are **proved** of every one that can exist, including one that's read back from storage:
+The rules are in site/src/rules, which has no page in it. The proofs are about those rules alone, and they all have these gaps:
 
-- **The cuts never exceed the allowance,** and nor do the forks. No change to a glacier changes its allowance. That the page starts it from the open valley's is only tested, after each event in the page's tests.
+- **The page is only tested.** That includes which cut a drag or a slider changes, which moves it records and in which valley, how it follows another tab, and all that it draws and says.
+- **Writing and reading the save are only tested.** The proofs start from what has been read.
+- They don't rule out a panic or an endless loop.
+
+A cut runs from its *mouth*, on one side of the slab, to its hinge on the other. The pieces between the cuts are *sections*. These are **proved** of any ice, including ice from a save:
+
+- **The cuts never exceed the allowance,** and nor do the forks. No move changes the allowance. That it's the open valley's allowance is only tested.
 - **Cuts stay 2 m apart along both sides, and 7 m from the ends.** That the sections are then convex, and add up to the whole slab, is only tested.
-- **Sections never stretch.** One turn and shift places all of a section's corners, and that keeps the square of any distance on the slab to within a square millimeter. It rests on checks, made each time, that the sine and cosine give a unit vector, and that the hinge is within a kilometer.
-- **Hinges stay joined.** Each section shares a corner with the one above, and both put it at exactly the same place. The head of the slab never moves.
-- **The sections follow the cuts.** Each hinge is where its cut ends, and the ice below it is turned by that cut's opening, away from the mouth. Each section lies at the angle that those turns add up to, to a tenth of a micron. The mouth is a corner of the sections on both sides. Their other corners, such as the point of a wedge, are only tested, and so is that the page draws them there.
-- **Sections never overlap.** This is checked on every change, and what's proved is that no glacier escapes the check: of any two sections, one has an edge with all of the other outside it, to a tenth of a micron. That the check is right is only tested.
+- **Sections never stretch.** Each is only turned and shifted, and rounding changes the square of a distance by at most a square millimeter. This rests on two checks that are made each time: that the sine and cosine are sound, and that the hinge is within a kilometer.
+- **Hinges stay joined.** Each section shares a corner with the one above, at exactly the same place. The head of the slab never moves.
+- **The sections follow the cuts.** Each hinge is where its cut ends, and the ice below it is turned away from the mouth by that cut's opening, to a tenth of a micron. The mouth is a corner of the sections on both sides. Their other corners, such as the point of a wedge, are only tested.
+- **Sections never overlap.** This is checked on every change, to a tenth of a micron. What's proved is that no ice escapes the check. That the check is right is only tested.
 
 These are proved too:
 
-- **Refusals.** A list of cuts makes a glacier just when it keeps the allowance and the spacing, and passes the overlap check. A cut, a fork or a healing is refused only if it would break one of those, and then leaves the glacier as it was. Add finds a place if a square cut fits anywhere, and Fork succeeds if a wedge of 3 m to 6 m fits. A slider changes only its own number, never past its target, and stops short only where one more notch would be out of range or refused. Which cut a stroke asks for, and how a swing is shared between a fork's hinges, is only tested.
-- **The route.** The way is open just when there's a route through the footholds, and each foothold is where its section puts it. An open route goes from the camp to the flag, and no step on it is over 1 m, measured on the ice as it lies. That the footholds are on firm ice, that a step's two are on the lips of one crevasse, that a walk is dry, and that there are enough of them to find every way across, is only tested.
-- **The highlight.** If she's blocked, there's a route through the footholds once she can cross the lit crevasses, and there's none if any one of those is left out. Nothing is lit if the way is open, or if she'd have no route even with every gap crossed. That no valley's lakes bar her like that is only tested.
+- **Refusals.** A cut or a healing is refused just when it would break the allowance or the spacing, or fail the overlap check, and the ice then stays as it was. So is a fork, if no wedge of 3 m to 6 m fits. Add finds a place if a square cut fits anywhere. A slider changes only its own number, never goes too far, and stops short only where one more notch would be out of range or refused. How a swing is shared between a fork's hinges is only tested.
+- **The route.** The hiker goes by *footholds*, which are points on the ice along each crevasse and round each lake. The way is open just when they give her a route from the tent to the flag with no step over 1 m, measured on the ice as it lies. That they're on firm ice, that a step crosses just one crevasse, that she stays dry, and that there are enough of them to find every way across, is only tested.
+- **The highlight.** If she's blocked, crossing the lit gaps would get her through by the footholds, and she needs every one of them. Nothing is lit if the way is open, or if the lakes would stop her anyway. That they never do in a real valley is only tested.
 - **Winning.** A valley is solved just when every section passes the check for rock, and the way is open. That the check is right is only tested.
-- **Scores.** Recording an unmarked solution sets the best score to its number of cuts, unless there's a lower one. Nothing else that's recorded changes a score, so marked ice never earns one, and no other valley's record is touched. Recording a marked solution sets "Solved with the guide", and nothing that's recorded clears it. Cuts that have been read from the save come back just when they keep the rules, and with their mark. A whole slab is never marked. Reading the save, whole or in part, is only tested. That the page marks the ice, records the ice that it shows, with that ice's valley and mark, and follows another tab's moves, is only tested.
-- **The remembered solution.** Whatever the save holds, the ice that it gives for Back to solved keeps the rules and solves the valley. It's the saved solution if that's sound, or else the ice that was left if that's a solution, each with its own mark. Recording a solution remembers it, with its mark, unless the remembered one has fewer cuts, and recording any other ice leaves that as it was. So nothing that's recorded loses a solution, except for another with as few cuts. That the page records just the finished moves, and that the button and B put that ice in place as one step for Undo, is only tested.
-- **The advice.** There's none just when the valley is solved. Its result is a glacier, so it keeps the rules, and if it moves sliders, that solves the valley. A hinted cut is set, and others are healed, just as rule 4 says. Each move either solves the valley, or makes the hinted solution, or gains a hinted cut short of the last, so no ice takes more moves than par. That the hinted cuts keep the rules one by one, so that there's always a move, is only tested, in all 9,999 valleys. So is that they solve the valley, and that the guide misses no change of sliders and picks the right one.
-- **The slab's size.** The layout that's picked has room for those 32 and 40 pixels, and never for fewer than the usual one for a wide or a tall window. That the style sheet gives the map that room, and that the mountains fill it, is only tested, in some 70 windows.
-
-The proofs are about calls that return, so they don't rule out a panic or an endless loop.
+- **Scores.** A solution without the guide's mark sets the best score to its number of cuts, unless there's a lower one. No other move changes a score. A marked solution sets "Solved with the guide", and no move clears that. A move never touches another valley's record.
+- **Saved cuts** come back just when they keep the rules, and with their mark. A whole slab is never marked. That Do it marks the ice, and that later moves keep the mark, is only tested.
+- **The remembered solution.** Whatever the save holds, the ice for Back to solved keeps the rules and solves the valley. A move that solves the valley is remembered, with its mark, unless the remembered solution has fewer cuts. No other move changes it, so it's only ever replaced by one with as few cuts. That an older save's solved ice counts as remembered is only tested. So is that the button and B bring it back as one step for Undo.
+- **The advice.** There's none just when the valley is solved, and Do it keeps the rules. If it moves sliders, that solves the valley. Otherwise it sets a hinted cut or heals the extra ones, and from any ice it reaches a solution or the hinted cuts in no more presses than par. That the hinted cuts solve the valley, and keep the rules one by one, is only tested, in all 9,999 valleys. It's also only tested that the guide misses no change of sliders, that it picks the right move, and that its words match what Do it does.
+- **The slab's size.** The layout that's picked has room for the 32 and 40 pixels that "The window" promises. It's only changed from the usual one to make the slab wider. That the style sheet gives the map that room, and that the mountains fill it, is only tested, in some 70 windows.
 
 The rest is **only tested**, mostly on glaciers that are drawn at random:
 
