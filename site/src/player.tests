@@ -10,9 +10,9 @@ pub fn open_game() -> BrowserTab {
   tab
 }
 
-pub fn open_touch_screen() -> BrowserTab {
+pub fn open_touch_screen(width: Int = 1244, height: Int = 800) -> BrowserTab {
   tab = open_blank_tab()
-  tab.resize(1244, 800)
+  tab.resize(width, height)
   tab.add_touch_screen()
   tab.visit("/")
   tab
@@ -31,9 +31,13 @@ pub fn drag(tab: BrowserTab, from: (F64, F64), to: (F64, F64)) {
   tab.pointer_up()
 }
 
-// The thumb is 16 pixels wide, and its middle runs from 0 to 90 degrees.
+// The thumb is 16 pixels wide, and this is where its middle is, that share of the way along.
+pub fn along(tab: BrowserTab, slider: Str, share: F64) -> F64 {
+  8.0 + (tab.bounding_box(slider).width - 16.0) * share
+}
+
 pub fn point_at_opening(tab: BrowserTab, degrees: F64) {
-  tab.point_at("Opening", 8.0 + (tab.bounding_box("Opening").width - 16.0) * degrees / 90.0, 12.0)
+  tab.point_at("Opening", along(tab, "Opening", degrees / 90.0), 12.0)
 }
 
 // In the first valley, this cuts from the left at 41.5 m, and leaves a hinge at (545, 290).

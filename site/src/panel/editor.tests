@@ -1,7 +1,7 @@
 import test_tabs { BrowserTab, css, wait }
 import ../player {
-  coaching, cut_first_valley, go_to, make_cut, open_game, open_touch_screen, placement, point_at,
-  point_at_opening, start_drag,
+  along, coaching, cut_first_valley, go_to, make_cut, open_game, open_touch_screen, placement,
+  point_at, point_at_opening, start_drag,
 }
 import ../rules/cut { Cut }
 
@@ -102,6 +102,50 @@ test "a slider's drag is saved even if the touch is interrupted" {
   expect readings(tab)[0] == "90°"
   tab.reload()
   expect readings(tab)[0] == "90°"
+}
+
+fn open_solved_on_phone() -> BrowserTab {
+  tab = open_touch_screen(width: 390, height: 750)
+  make_cut(tab, Cut { side: :left, position: 415, opening: 29 })
+  tab.reload()
+  tab
+}
+
+test "a swipe that starts on a slider scrolls the page, and leaves the cut alone" {
+  set_time_limit(120s)
+  (tab, slider) = (open_solved_on_phone(), each("Slant", "Opening", "Position"))
+  x = along(tab, slider, 0.9)
+  tab.finger_down(slider, x, 12.0)
+  top = tab.bounding_box(css("html")).y
+  tab.finger_move(slider, x, -88.0)
+  tab.finger_up()
+  expect tab.bounding_box(css("html")).y < top
+  for _ in 0..2 {
+    expect readings(tab) == ["29°", "41.5 m", "square"]
+    expect tab.is_disabled("Undo") and tab.is_disabled("Back to solved")
+    tab.reload()
+  }
+}
+
+test "a tap on a track and a drag along it are moves, and an interrupted drag is called off" {
+  set_time_limit(120s)
+  tab = open_solved_on_phone()
+  (thumb, sixty) = (along(tab, "Opening", 29.0 / 90.0), along(tab, "Opening", 60.0 / 90.0))
+  for start in [sixty, thumb] {
+    tab.finger_down("Opening", start, 12.0)
+    if start != sixty { tab.finger_move("Opening", sixty, 12.0) }
+    tab.finger_up()
+    expect tab.value("Opening") == "60"
+    tab.click("Undo")
+    expect tab.value("Opening") == "29" and tab.is_disabled("Undo")
+  }
+
+  tab.finger_down("Opening", thumb, 12.0)
+  tab.finger_move("Opening", sixty, 12.0)
+  tab.cancel_touch()
+  expect tab.value("Opening") == "29" and tab.is_disabled("Undo")
+  tab.click("Redo")
+  expect tab.value("Opening") == "60"
 }
 
 type Ending = mouse_up | finger_up | interrupted
