@@ -200,3 +200,28 @@ test "any drag that's called off leaves no trace, and the next one works as usua
     tab.click("Cut 2")
   }
 }
+
+// At exactly 45 degrees, Chromium scrolls the page and goes on moving the slider too.
+test "a touch that scrolls leaves no trace, wherever it starts and whichever way it goes" {
+  set_time_limit(120s)
+  (right, down) = each((0.0, -96.0), (-40.0, 96.0), (-96.0, -96.0))
+  tab = open_touch_screen(width: 390, height: 750)
+  go_to(tab, "The Horseshoe")
+  make_cut(tab, Cut { side: :left, position: 600, fork: Fork { spread: 30 } })
+  tab.type("Opening", "20")
+  undone = ice(tab)
+  make(tab, :undo)
+  before = traces(tab)
+  for start in ["Opening", "2nd opening", "Wedge", "Position", "Slant", "Heal"] {
+    x = tab.bounding_box(start).width * 0.8
+    tab.finger_down(start, x, 12.0)
+    top = tab.bounding_box(css("html")).y
+    tab.finger_move(start, x + right, 12.0 + down)
+    tab.finger_up()
+    expect tab.bounding_box(css("html")).y != top
+    expect traces(tab) == before
+  }
+
+  make(tab, :redo)
+  expect ice(tab) == undone
+}
