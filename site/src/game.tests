@@ -3,7 +3,8 @@ import random { Rng }
 import test_tabs { BrowserTab, css }
 import ./rules/cut { Fork }
 import ./player {
-  cut_first_valley, go_to, make_cut, open_game, open_touch_screen, point_at, start_drag,
+  cut_first_valley, go_to, make_cut, open_game, open_touch_screen, point_at, scroll_just_to,
+  start_drag,
 }
 
 with test_tabs
@@ -213,6 +214,7 @@ test "a touch that scrolls leaves no trace, wherever it starts and whichever way
   make(tab, :undo)
   before = traces(tab)
   for start in ["Opening", "2nd opening", "Wedge", "Position", "Slant", "Heal"] {
+    scroll_just_to(tab, start, bottom: 650)
     x = tab.bounding_box(start).width * 0.8
     tab.finger_down(start, x, 12.0)
     top = tab.bounding_box(css("html")).y

@@ -40,6 +40,13 @@ pub fn point_at_opening(tab: BrowserTab, degrees: F64) {
   tab.point_at("Opening", along(tab, "Opening", degrees / 90.0), 12.0)
 }
 
+// Scrolls the panel from its top, until a control is just above that many pixels down the window.
+pub fn scroll_just_to(tab: BrowserTab, control: Str, bottom: Int) {
+  tab.scroll_by(control, 0.0, -2000.0)
+  box = tab.bounding_box(control)
+  tab.scroll_by("Valleys", 0.0, max(0.0, (box.y + box.height).ceil() - F64(bottom)))
+}
+
 // In the first valley, this cuts from the left at 41.5 m, and leaves a hinge at (545, 290).
 pub fn cut_first_valley(tab: BrowserTab) { drag(tab, (545.0, 180.0), (545.0, 260.0)) }
 

@@ -54,7 +54,8 @@ view Sliders(cut: Cut) {
   </div>
 }
 
-// The browser reports no change if a drag is interrupted, or if it ends where it began.
+// The browser reports no change if a drag ends where it began. When it takes a touch over to
+// scroll, it cancels the pointer, but may go on moving the slider until the finger lifts.
 view Slider(cut: Cut, knob: Knob, least: Int, most: Int) {
   // While a pointer holds the slider, this is the count of cancellations from when it took hold.
   var held_since: Int? = none
@@ -87,7 +88,9 @@ view Slider(cut: Cut, knob: Knob, least: Int, most: Int) {
       on.input={if not @is_called_off { game.adjust(knob, value) }}
       on.change={game.settle()}
       on.pointerup={let_go()}
-      on.pointercancel={let_go()}
+      on.pointercancel={if not @is_called_off { game.cancel_drag() }}
+      on.touchend={let_go()}
+      on.touchcancel={let_go()}
     />
     <span class="reading">{reading(cut, knob)}</span>
   </label>

@@ -93,15 +93,16 @@ test "a slider's drag is saved even if it ends against a stop" {
   expect readings(tab)[1] == "79.0 m"
 }
 
-test "a slider's drag is saved even if the touch is interrupted" {
+test "a slider's drag isn't saved if the touch is interrupted" {
   tab = open_touch_screen()
   tab.click("Add a cut")
   tab.finger_down("Opening", 8.0, 12.0)
   for x in [40.0, 80.0, 200.0] { tab.finger_move("Opening", x, 12.0) }
+  expect readings(tab)[0] == "90°"
   tab.cancel_touch()
-  expect readings(tab)[0] == "90°"
+  expect readings(tab)[0] == "0°"
   tab.reload()
-  expect readings(tab)[0] == "90°"
+  expect readings(tab)[0] == "0°"
 }
 
 fn open_solved_on_phone() -> BrowserTab {
@@ -166,6 +167,7 @@ test "however a slider's drag goes and ends, the ice that it leaves is saved" {
 
   slide(tab, ending, [40.0, 80.0])
   tab.press("s")
+  partway = readings(tab)[0]
   slide(tab, ending, if goes_back { [40.0, 1.0] } else { [120.0, 200.0] })
   match ending {
     :mouse_up => tab.pointer_up()
@@ -173,7 +175,7 @@ test "however a slider's drag goes and ends, the ice that it leaves is saved" {
     :interrupted => tab.cancel_touch()
   }
 
-  left = if goes_back { "0°" } else { "90°" }
+  left = if ending == :interrupted { partway } else if goes_back { "0°" } else { "90°" }
   expect readings(tab)[0] == left
   tab.reload()
   expect readings(tab)[0] == left
