@@ -1,9 +1,9 @@
 // Each valley remembers a solution, and Back to solved brings it back.
 import random
-import test_tabs { BrowserTab, css }
+import test_tabs { BrowserTab, css, wait }
 import ./player {
-  advice, go_to, is_marked, make_cut, open_game, open_with, play_solution, point_at,
-  point_at_opening, score, start_drag,
+  advice, along, go_to, is_marked, make_cut, open_game, open_touch_screen, open_with, play_solution,
+  point_at, point_at_opening, score, scroll_just_to, start_drag,
 }
 import ./rules/cut { Cut }
 import ./rules/levels { levels }
@@ -145,6 +145,60 @@ test "B ends a swing on the map, and Undo still has the keyboard once the button
   tab.click(back)
   tab.press("control+z")
   expect ice(tab) == swung
+}
+
+// Solves a valley and starts over, and scrolls just far enough to see Back to solved.
+fn open_started_over(number: Int, width: Int, height: Int) -> BrowserTab {
+  tab = open_touch_screen(width: width, height: height)
+  go_to(tab, levels[number - 1].name)
+  play_solution(tab, levels[number - 1].solution)
+  tab.click("Start over")
+  scroll_just_to(tab, back, bottom: height)
+  tab
+}
+
+fn middle_of(tab: BrowserTab, control: Str) -> (F64, F64) {
+  box = tab.bounding_box(control)
+  (box.x + box.width / 2.0, box.y + box.height / 2.0)
+}
+
+// Presses a spot in the window, whatever has come to lie there.
+fn press_spot(tab: BrowserTab, spot: (F64, F64), is_touch: Bool, held: Duration = 0s) {
+  y = spot.1 - tab.bounding_box(css("html")).y
+  if is_touch {
+    tab.finger_down(css("html"), spot.0, y)
+  } else {
+    tab.point_at(css("html"), spot.0, y)
+    tab.pointer_down()
+  }
+
+  wait(held)
+  if is_touch { tab.finger_up() } else { tab.pointer_up() }
+}
+
+test "a double press on Back to solved brings the solution back exactly, as one step" {
+  set_time_limit(120s)
+  (number, width, height, is_touch) =
+    each((1, 390, 750, true), (1, 1280, 560, false), (2, 390, 664, true), (2, 820, 1100, true))
+  tab = open_started_over(number, width, height)
+  spot = middle_of(tab, back)
+  press_spot(tab, spot, is_touch)
+  wait(150ms)
+  press_spot(tab, spot, is_touch)
+  solved: List<Text> = if number == 1 {
+    ["29°", "41.5 m", "square"]
+  } else {
+    ["38°", "29.8 m", "square"]
+  }
+
+  expect readings(tab) == solved and tab.is_disabled(back)
+  tab.press("control+z")
+  expect tab.is_visible("The slab is whole.")
+  tab.press("control+shift+z")
+  wait(1s)
+  tab.finger_down("Opening", along(tab, "Opening", 60.0 / 90.0), 12.0)
+  tab.finger_up()
+  expect tab.value("Opening") == "60"
 }
 
 test "two tabs share the solution" {
