@@ -4,7 +4,7 @@ import test_tabs { BrowserTab, css }
 import ./rules/cut { Fork }
 import ./player {
   cut_first_valley, go_to, make_cut, open_game, open_touch_screen, point_at, scroll_just_to,
-  start_drag,
+  start_drag, traces,
 }
 
 with test_tabs
@@ -165,11 +165,6 @@ fn perform(tab: BrowserTab, gesture: Gesture, is_touch: Bool, calls_off: Bool = 
   }
 
   if is_touch { tab.finger_up() } else { tab.pointer_up() }
-}
-
-// The screen's text has each slider's value, and says which cut is selected.
-fn traces(tab: BrowserTab) -> (Text, Text?, Text?) {
-  (tab.screen(), ice(tab), tab.stored(:local, "progress"))
 }
 
 test "any drag that's called off leaves no trace, and the next one works as usual" {

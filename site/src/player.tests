@@ -55,6 +55,11 @@ pub fn placement(tab: BrowserTab, index: Int) -> Text? {
   tab.attribute(css(".section:has(#section-{index})"), "transform")
 }
 
+// The screen's text has each slider's value, and says which cut is selected.
+pub fn traces(tab: BrowserTab) -> (Text, Text?, Text?) {
+  (tab.screen(), tab.attribute(css(".ice-shadow"), "d"), tab.stored(:local, "progress"))
+}
+
 pub fn coaching(tab: BrowserTab) -> Text { tab.texts(css(".coach")).join("") }
 
 pub fn go_to(tab: BrowserTab, valley: Str) {

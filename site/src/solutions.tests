@@ -3,7 +3,7 @@ import random
 import test_tabs { BrowserTab, css, wait }
 import ./player {
   advice, along, go_to, is_marked, make_cut, open_game, open_touch_screen, open_with, play_solution,
-  point_at, point_at_opening, score, scroll_just_to, start_drag,
+  point_at, point_at_opening, score, scroll_just_to, start_drag, traces,
 }
 import ./rules/cut { Cut }
 import ./rules/levels { levels }
@@ -199,6 +199,43 @@ test "a double press on Back to solved brings the solution back exactly, as one 
   tab.finger_down("Opening", along(tab, "Opening", 60.0 / 90.0), 12.0)
   tab.finger_up()
   expect tab.value("Opening") == "60"
+}
+
+// The second press may be a little off, and may still be down when the half second is over.
+test "whatever takes the button's place, a second press there within half a second does nothing" {
+  set_time_limit(120s)
+  var dice = random.new(each(0..4))
+  height = 540 + dice.below(500)
+  tab = open_started_over([1, 2, 5, 7][dice.below(4)], 340 + dice.below(1000), height)
+  for is_touch in [true, false, true, false] {
+    scroll_just_to(tab, back, bottom: height - dice.below(100))
+    (x, y) = middle_of(tab, back)
+    spot = (x + F64(dice.below(100) - 50), y + F64(dice.below(16) - 8))
+    press_spot(tab, spot, is_touch)
+    once = traces(tab)
+    expect tab.is_disabled(back)
+    wait(Duration.from_ms(dice.below(500)))
+    near = (spot.0 + F64(dice.below(11) - 5), spot.1 + F64(dice.below(11) - 5))
+    press_spot(tab, near, is_touch, held: Duration.from_ms(dice.below(500)))
+    expect traces(tab) == once
+    tab.press("control+z")
+    expect tab.is_visible("The slab is whole.")
+  }
+}
+
+test "a quick press anywhere else works, and two on Undo take back two moves" {
+  set_time_limit(120s)
+  is_touch = each(false, true)
+  tab = open_touch_screen()
+  make_cut(tab, Cut { side: :left, position: 415, opening: 29 })
+  for opening in ["10", "5"] { tab.type("Opening", opening) }
+  press_spot(tab, middle_of(tab, back), is_touch)
+  undo = middle_of(tab, "Undo")
+  for expected in ["5", "10"] {
+    wait(150ms)
+    press_spot(tab, undo, is_touch)
+    expect tab.value("Opening") == expected
+  }
 }
 
 test "two tabs share the solution" {
