@@ -26,6 +26,8 @@ Each valley remembers one solution. Whenever a finished move leaves it solved, t
 
 The Back to solved button, or B, puts the remembered cuts in place of the present ones, as one step for Undo, and selects cut 1. The button is only there in a valley that remembers a solution, and can't be pressed while the ice has exactly those cuts. With no button to press, B does nothing, even to a drag. Otherwise it first finishes the drag, whose ice may then be the one that's remembered.
 
+The button may move from under the pointer when it's pressed. So for half a second a second press on that spot does nothing, unless the ice has been moved in between. The spot reaches 12 pixels each way for a mouse, and 28 for a finger. No other button does this.
+
 A solution is remembered with the guide's mark, or without it, and comes back as it was. So a guided solution can't earn a score by way of Start over, and the player's own isn't marked for replacing guided ice.
 
 If the save has no solution for a valley, as older ones don't, ice that was left solving it counts as remembered. A score alone doesn't.
@@ -123,6 +125,7 @@ The rest is **only tested**, mostly on glaciers that are drawn at random:
 - The guide's sliders are the ones that a plain search finds, which judges every change in full. The sieve that speeds it up agrees with the full verdict.
 - The slowest advice that a random search could find takes about a second in Chromium on a desktop machine, and test/slowest_advice.py holds it to five. It hasn't been timed on a phone.
 - A drag that's called off leaves no trace, on the map and on each slider, by mouse and by finger. Nor does a touch that scrolls.
+- A double press on Back to solved does what one press does, in windows of many shapes.
 - Each valley made by hand can be solved on the page, and each generated one passes the same test as it's made.
 - All that the page draws and says, and its gestures, keys, undo and saving.
 

@@ -1,10 +1,18 @@
 // The buttons that take moves back, and the one that gives hints.
 import icons { Icon }
 import ../game
+import ./shield { Shield }
 
 pub view Toolbar() {
   if game.solution is not none {
-    <button class="small back" disabled={not game.can_go_back} on.click={game.back_to_solved()}>
+    <button
+      class="small back"
+      disabled={not game.can_go_back}
+      on.click={
+        game.back_to_solved()
+        shield.raise(event)
+      }
+    >
       <Icon name={icons.history}/>"Back to solved"
     </button>
   }
@@ -35,4 +43,5 @@ pub view Toolbar() {
       if game.hints == 0 { "Hint" } else if game.hints < game.level.par() { "More" } else { "Hide" }
     </button>
   </div>
+  <Shield/>
 }
