@@ -259,6 +259,53 @@ test "however a called-off drag ends, it changes nothing, and the arrow keys the
   expect readings(tab)[0] == "11°"
 }
 
+// Drags cut 2's Position to 65 m in the solved Dogleg, presses a key, and drags on to 70 m.
+fn drag_through(key: Str) -> BrowserTab {
+  tab = open_game()
+  go_to(tab, "The Dogleg")
+  make_cut(tab, Cut { side: :left, position: 298, opening: 38 })
+  make_cut(tab, Cut { side: :right, position: 598, opening: 37 })
+  for position in [598.0, 650.0, 700.0] {
+    tab.point_at("Position", along(tab, "Position", (position - 70.0) / 860.0), 12.0)
+    if position == 598.0 { tab.pointer_down() }
+    if position == 650.0 { tab.press(key) }
+  }
+
+  tab.pointer_up()
+  tab
+}
+
+fn positions(tab: BrowserTab) -> Text {
+  List
+    .filled_by(tab.count(css("[role=tab]")), index => {
+      tab.click("Cut {index + 1}")
+      readings(tab)[1]
+    })
+    .join(", ")
+}
+
+test "once a key has finished a slider's drag, the rest of that drag does nothing" {
+  set_time_limit(120s)
+  (key, left, button) = each(
+    ("b", "29.8 m, 59.8 m", "Undo"),
+    ("backspace", "29.8 m", "Undo"),
+    ("control+z", "29.8 m, 59.8 m", "Redo"),
+  )
+
+  tab = drag_through(key)
+  expect positions(tab) == left
+  tab.click(button)
+  expect positions(tab) == "29.8 m, 65.0 m"
+}
+
+test "a key that makes no move leaves a slider's drag going, as one step" {
+  set_time_limit(120s)
+  tab = drag_through(each("h", "g"))
+  expect positions(tab) == "29.8 m, 70.0 m"
+  tab.click("Undo")
+  expect positions(tab) == "29.8 m, 59.8 m"
+}
+
 test "a complaint gives way to the good news after a while" {
   tab = open_game()
   make_cut(tab, Cut { side: :left, position: 415, opening: 29 })
