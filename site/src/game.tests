@@ -2,9 +2,10 @@
 import random { Rng }
 import test_tabs { BrowserTab, css }
 import ./rules/cut { Fork }
+import ./rules/levels { levels }
 import ./player {
-  cut_first_valley, go_to, make_cut, open_game, open_touch_screen, point_at, scroll_just_to,
-  start_drag, traces,
+  along, cut_first_valley, go_to, make_cut, open_game, open_touch_screen, play_solution, point_at,
+  scroll_just_to, start_drag, traces,
 }
 
 with test_tabs
@@ -221,4 +222,44 @@ test "a touch that scrolls leaves no trace, wherever it starts and whichever way
 
   make(tab, :redo)
   expect ice(tab) == undone
+}
+
+// Each of these makes a move, or selects another cut.
+type Intrusion = key(Text) | finger_on_tab | finger_on_map | other_tab
+
+fn intrude(tab: BrowserTab, intrusion: Intrusion) {
+  match intrusion {
+    :key(name) => tab.press(name)
+    :finger_on_tab => tab.tap("Cut 1")
+    :finger_on_map => {
+      tab.finger_down(css(".board"), 350.0, 265.0)
+      tab.finger_up()
+    }
+    :other_tab => open_game().click("Heal")
+  }
+}
+
+test "whatever move comes in the middle of a slider's drag, the rest of it changes no cut" {
+  set_time_limit(120s)
+  intrusions: List<Intrusion> = each(
+    [Intrusion.key("b"), :key("backspace"), :key("control+z"), :key("control+shift+z")],
+    [Intrusion.key("c"), :key("f"), :key("s"), :key("right")],
+    [Intrusion.finger_on_tab, :finger_on_map, :key("end"), :other_tab],
+  )
+
+  tab = open_touch_screen()
+  go_to(tab, "The Dogleg")
+  play_solution(tab, levels[1].solution)
+  for turn, intrusion in intrusions {
+    slider = ["Position", "Opening", "Slant"][turn % 3]
+    tab.press("b")
+    tab.click("Cut 2")
+    tab.point_at(slider, along(tab, slider, 0.7), 12.0)
+    tab.pointer_down()
+    intrude(tab, intrusion)
+    left = traces(tab)
+    for share in [0.71, 0.3] { tab.point_at(slider, along(tab, slider, share), 12.0) }
+    tab.pointer_up()
+    expect traces(tab) == left
+  }
 }

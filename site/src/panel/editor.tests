@@ -300,10 +300,22 @@ test "once a key has finished a slider's drag, the rest of that drag does nothin
 
 test "a key that makes no move leaves a slider's drag going, as one step" {
   set_time_limit(120s)
-  tab = drag_through(each("h", "g"))
+  tab = drag_through(each("h", "g", "tab"))
   expect positions(tab) == "29.8 m, 70.0 m"
   tab.click("Undo")
   expect positions(tab) == "29.8 m, 59.8 m"
+}
+
+test "the arrow keys go on working while a finished drag is still held" {
+  tab = open_by_ten_degrees()
+  point_at_opening(tab, 30.0)
+  tab.pointer_down()
+  for key in ["right", "right"] { tab.press(key) }
+  point_at_opening(tab, 60.0)
+  tab.pointer_up()
+  expect tab.value("Opening") == "32"
+  tab.click("Undo")
+  expect tab.value("Opening") == "31"
 }
 
 test "a complaint gives way to the good news after a while" {
