@@ -16,7 +16,9 @@ It's written in Stet, whose pages are experimental, and has only been tried in C
 
 Ice that's on rock turns red, and a gap that stops the hiker turns yellow. The panel's buttons and sliders can shape the ice without a pointer, and it has undo, hints and a guide. Add cuts halfway between the last cut and the snout, or as near to there as there's room. Fork makes a 6 m wedge, or a narrower one if that's all that fits.
 
-Escape calls off a drag, on the map or on a slider. The ice, the selected cut, Undo, Redo and the score are as they were before it, and the rest of that drag does nothing. A change by the arrow keys is a finished move, and a key that makes a move in the middle of a drag finishes what's been dragged so far. An interrupted touch is called off too, and so is one that scrolls the page from a slider.
+Escape calls off a drag, on the map or on a slider. The ice, the selected cut, Undo, Redo and the score are as they were before it, and the rest of that drag does nothing. An interrupted touch is called off too, and so is one that scrolls the page from a slider.
+
+A change by the arrow keys is a finished move. A move in the middle of a drag, by a key or another finger, finishes what's been dragged so far, and the rest of that drag does nothing. So does choosing a cut, and another tab's move calls the drag off. A slider's drag thus only ever changes the cut that it began on. A key that makes no move, such as H or G, leaves the drag going.
 
 Each valley's cuts, best score and remembered solution are kept in the browser, and its picture in Valleys shows the ice as it was left, with its lakes and pillars. Two tabs in one valley show the same ice. Undo starts afresh on a reload, in another valley, and when another tab moves this one's ice.
 
@@ -125,6 +127,7 @@ The rest is **only tested**, mostly on glaciers that are drawn at random:
 - The guide's sliders are the ones that a plain search finds, which judges every change in full. The sieve that speeds it up agrees with the full verdict.
 - The slowest advice that a random search could find takes about a second in Chromium on a desktop machine, and test/slowest_advice.py holds it to five. It hasn't been timed on a phone.
 - A drag that's called off leaves no trace, on the map and on each slider, by mouse and by finger. Nor does a touch that scrolls.
+- Once another move has ended a slider's drag, the rest of it changes nothing.
 - A double press on Back to solved does what one press does, in windows of many shapes.
 - Each valley made by hand can be solved on the page, and each generated one passes the same test as it's made.
 - All that the page draws and says, and its gestures, keys, undo and saving.

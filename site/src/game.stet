@@ -49,8 +49,9 @@ tested claim @settled == @progress.resume(@number, @level)
 
 pub var drag: Drag? = none
 
-// The browser goes on dragging a slider that's been called off, so a slider watches this count.
-pub var cancellations = 0
+// The browser goes on dragging a slider whatever the game does, and by then another cut may be
+// selected. So whatever ends a drag from outside adds to this count, which a held slider watches.
+pub var interruptions = 0
 
 // How many sliders are being dragged, which they may be before they've moved.
 var held_sliders = 0
@@ -145,6 +146,7 @@ fn resume() {
   @settled = @progress.resume(@number, @level)
   @glacier = @settled.glacier
   @drag = none
+  @interruptions += 1
   @history.clear()
 }
 
@@ -171,6 +173,7 @@ pub fn open_level(next: Number) {
 
 fn begin_move() {
   settle()
+  @interruptions += 1
   @refusal = none
 }
 
@@ -191,7 +194,6 @@ pub fn release() {
 pub fn cancel_drag() {
   @glacier = @settled.glacier
   @drag = none
-  @cancellations += 1
   begin_move()
 }
 
@@ -217,6 +219,13 @@ pub fn adjust(knob: Knob, value: Int) {
   if @drag is not none { settle() }
   index = @selected else return
   @refusal = @glacier.adjust(index, knob, value)
+}
+
+// A key's change to a slider is a finished move.
+pub fn nudge(knob: Knob, value: Int) {
+  adjust(knob, value)
+  settle()
+  @interruptions += 1
 }
 
 pub fn hold_slider() { @held_sliders += 1 }

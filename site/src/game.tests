@@ -257,9 +257,9 @@ test "whatever move comes in the middle of a slider's drag, the rest of it chang
     tab.point_at(slider, along(tab, slider, 0.7), 12.0)
     tab.pointer_down()
     intrude(tab, intrusion)
-    left = traces(tab)
+    left = (readings(tab), ice(tab), tab.stored(:local, "progress"))
     for share in [0.71, 0.3] { tab.point_at(slider, along(tab, slider, share), 12.0) }
     tab.pointer_up()
-    expect traces(tab) == left
+    expect (readings(tab), ice(tab), tab.stored(:local, "progress")) == left
   }
 }

@@ -151,11 +151,12 @@ test "a tap on a track and a drag along it are moves, and an interrupted drag is
 
 type Ending = mouse_up | finger_up | interrupted
 
-// Another move saves the ice partway, and the browser sees no change in a drag that ends where it
-// began.
+// Another move may finish the drag partway, and the browser sees no change in a drag that ends
+// where it began.
 test "however a slider's drag goes and ends, the ice that it leaves is saved" {
   set_time_limit(120s)
   (ending, goes_back) = (each(Ending.mouse_up, :finger_up, :interrupted), each(false, true))
+  is_finished_by_key = each(false, true)
   tab = open_touch_screen()
   tab.click("Add a cut")
   if ending == :mouse_up {
@@ -166,8 +167,9 @@ test "however a slider's drag goes and ends, the ice that it leaves is saved" {
   }
 
   slide(tab, ending, [40.0, 80.0])
-  tab.press("s")
+  if is_finished_by_key { tab.press("s") }
   partway = readings(tab)[0]
+  expect partway != "0°"
   slide(tab, ending, if goes_back { [40.0, 1.0] } else { [120.0, 200.0] })
   match ending {
     :mouse_up => tab.pointer_up()
@@ -175,7 +177,8 @@ test "however a slider's drag goes and ends, the ice that it leaves is saved" {
     :interrupted => tab.cancel_touch()
   }
 
-  left = if ending == :interrupted { partway } else if goes_back { "0°" } else { "90°" }
+  dragged = if ending == :interrupted or goes_back { "0°" } else { "90°" }
+  left = if is_finished_by_key { partway } else { dragged }
   expect readings(tab)[0] == left
   tab.reload()
   expect readings(tab)[0] == left
