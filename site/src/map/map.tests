@@ -1,8 +1,13 @@
 import test_tabs { BrowserTab, css, open_blank_tab }
 import ../player {
-  coaching, cut_first_valley, drag, go_to, make_cut, open_game, placement, point_at, start_drag,
+  coaching, cut_first_valley, drag, go_to, make_cut, open_game, placement, play_solution, point_at,
+  start_drag,
 }
 import ../rules/cut { Cut }
+import ../rules/geometry { point }
+import ../rules/glacier { Glacier }
+import ../rules/levels { levels }
+import ../rules/progress { in_two }
 
 with test_tabs
 
@@ -128,4 +133,25 @@ test "ice that curls round stops against itself, and the coach says so" {
   // The last section's side is 316 long, its hinge is 100 from the first, and sin 18.4° is 100
   // / 316.
   expect tab.value("Opening") == "18" and coaching(tab) == "The ice would run into itself."
+}
+
+test "a fork's openings follow the swing from its start, and are as they were if it ends there" {
+  tab = open_game()
+  go_to(tab, "Nunataks")
+  play_solution(tab, in_two)
+  tab.reload()
+  ice = Glacier(levels[7].slab, in_two)
+  pivot = ice.pose_above(1).place(in_two[1].tip())
+  arm = ice.pose_above(2).place(point(850.0, 40.0)) - pivot
+  swings = [(0.0, 19, 28), (6.0, 25, 28), (1.0, 20, 28), (-2.0, 19, 26), (0.0, 19, 28)]
+  for step, (degrees, first, second) in swings {
+    angle = arm.y.atan2(arm.x) + degrees.to_radians()
+    at = pivot + point(angle.cos(), angle.sin()) * arm.length()
+    point_at(tab, at.x, at.y)
+    if step == 0 { tab.pointer_down() }
+    expect tab.texts(css(".reading"))[..2] == ["{first}°", "{second}°"]
+  }
+
+  tab.pointer_up()
+  expect coaching(tab).starts_with("Solved under par, in 2 cuts") and tab.is_disabled("Undo")
 }
