@@ -1,6 +1,6 @@
-import random
+import random { Rng }
 import ./drawn { drawn_glacier }
-import ./geometry { point }
+import ./geometry { middle, point }
 import ./glacier { test_slab }
 
 fn stroke_cut(cuts: [Cut], x1: F64, y1: F64, x2: F64, y2: F64) -> Cut? {
@@ -90,6 +90,59 @@ test "the ice below a fork opens both its hinges, and the wedge opens only the f
   expect (both.opening, both.get(:second_opening)) == (23, 22)
   ([first], _) = dragged([forked], [(200.0, 50.0), (300.0, 80.0)]) else panic("one cut")
   expect (first.opening, first.get(:second_opening)) == (45, 0)
+}
+
+// Returns a drawn glacier, and a spot on one of its loose sections, which may be close by a corner.
+fn drawn_grip(edit dice: Rng) -> (Glacier, Point) {
+  loop {
+    glacier = drawn_glacier(edit dice, test_slab(), List.filled_by(3, _ => dice.below(1000)), 90)
+    corners = glacier.sections[dice.below(glacier.sections.size)].corners
+    at = corners[dice.below(corners.size)].mix(middle(corners), dice.float() * dice.float())
+    if Drag.begin(glacier, none, at, 11.0) is :swinging(_) { return (glacier, at) }
+  }
+}
+
+test "a swing gives what one straight swing from its start would, whatever the path" (seed: u32) {
+  var dice = random.new(seed)
+  (start, at) = drawn_grip(edit dice)
+  var glacier = copy start, drag = Drag.begin(start, none, at, 11.0)
+  :swinging(Swing { cut, is_wedge, pivot, .. }) = copy drag else panic("it's a swing")
+  for _ in 0..8 {
+    degrees = dice.below(161) - 80
+    angle = (at - pivot).y.atan2((at - pivot).x) + F64(degrees).to_radians()
+    to = pivot + point(angle.cos(), angle.sin()) * F64(20 + dice.below(300))
+    var straight = copy start
+    further = degrees * start.cuts[cut].side.turn
+    refusal = if is_wedge {
+      straight.adjust(cut, :opening, start.cuts[cut].opening + further)
+    } else {
+      straight.swing(cut, start.cuts[cut].total_opening() + further)
+    }
+
+    expect drag.follow(edit glacier, to) == refusal and glacier.cuts == straight.cuts
+  }
+}
+
+// The path may go right round the hinge, or over it.
+test "a swing that ends where it began changes nothing, wherever it has been" (seed: u32) {
+  var dice = random.new(seed)
+  for _ in 0..10 {
+    (start, at) = drawn_grip(edit dice)
+    var glacier = copy start, drag = Drag.begin(start, none, at, 11.0)
+    for _ in 0..dice.below(6) {
+      _ = drag.follow(edit glacier, at + (point(dice.float(), dice.float()) - 0.5) * 400.0)
+    }
+
+    _ = drag.follow(edit glacier, at)
+    expect glacier.cuts == start.cuts
+  }
+}
+
+test "so it is if the pointer circles the hinge, or takes hold just beside it" {
+  ajar = Cut { ..shut, opening: 10 }
+  round_trip = [(300.0, 80.0), (200.0, 180.0), (100.0, 80.0), (200.0, -20.0), (300.0, 80.0)]
+  expect dragged([ajar], round_trip) == ([ajar], none)
+  expect dragged([ajar], [(211.0, 75.0), (300.0, 120.0), (211.0, 75.0)]) == ([ajar], none)
 }
 
 test "a hinge slides its cut, and the handle at the mouth slants it" {
