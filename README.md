@@ -14,6 +14,8 @@ It's written in Stet, whose pages are experimental, and has only been tried in C
 - **Slide** a cut by its hinge, and **slant** it by its diamond. A slant aims the gap, and makes it wider.
 - **Fork** a cut, where the valley allows it, to free a wedge with two hinges.
 
+Swinging the ice below a fork opens the narrower of its hinges, or shuts the wider, a degree at a time. That's always counted from the drag's start, so a swing that ends where it began changes nothing, even if it has gone right round the hinge.
+
 Ice that's on rock turns red, and a gap that stops the hiker turns yellow. The panel's buttons and sliders can shape the ice without a pointer, and it has undo, hints and a guide. Add cuts halfway between the last cut and the snout, or as near to there as there's room. Fork makes a 6 m wedge, or a narrower one if that's all that fits.
 
 Escape calls off a drag, on the map or on a slider. The ice, the selected cut, Undo, Redo and the score are as they were before it, and the rest of that drag does nothing. An interrupted touch is called off too, and so is one that scrolls the page from a slider.
@@ -119,7 +121,7 @@ The rest is **only tested**, mostly on glaciers that are drawn at random:
 - She stays off rubble and water, and crosses 5 cm from the water. Gap widths match ones worked out by hand.
 - Two shapes are called apart just when they share no area, and cuts are refused for overlap just when two sections would share some.
 - A section is called aground just when some of its area is on a wall or a pillar. No valley's walls cross each other.
-- A swing stops where the ice meets itself.
+- A swing stops where the ice meets itself. It gives what one straight swing from its start would, and changes nothing if it ends there.
 - A cut is made where its preview was, and on the stroke that drew it, in windows of many shapes.
 - A sound save reads back as it was written. Any value in place of one of its parts costs just that part, and no stray or missing bracket, quote or comma in one record costs another valley anything.
 - No slip of one character in a mark, and no value in its place, clears it or costs anything else. A save that's cut short never has cuts without their mark.

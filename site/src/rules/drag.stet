@@ -14,18 +14,21 @@ const square_enough = 6.0
 // A stroke that slants more than this runs along the ice, and not across it.
 const flattest_stroke = 200.0
 
-// `start` is the knob's value when the drag began, and `turned` is in radians, clockwise.
+// `start` is the knob's value when the drag began.
 pub type Drag =
   | cutting(stroke: Segment)
   | sliding(cut: Size, knob: Knob, start: Int, from: Point)
   | swinging(swing: Swing)
 
+// `start` is the ice when the drag began, and `turned` is in degrees, clockwise. The pointer is
+// ignored where it's nearer to the pivot than `shortest_arm`, which is never where it began.
 pub data Swing {
   cut: Size,
   is_wedge: Bool,
-  start: Int,
+  start: Glacier,
   pivot: Point,
   arm: Point,
+  shortest_arm: F64,
   turned: F64 = 0.0,
 }
 
@@ -68,8 +71,9 @@ fn grab(glacier: Glacier, section: Size, at: Point) -> Swing {
   cut = glacier.cuts[joint.cut]
   is_wedge = cut.is_forked() and joint.knob == :opening
   pivot = glacier.pose_above(joint.cut).place(if is_wedge { joint.hinge } else { cut.tip() })
-  start = if is_wedge { cut.opening } else { cut.total_opening() }
-  Swing { cut: joint.cut, is_wedge, start, pivot, arm: at - pivot }
+  arm = at - pivot
+  shortest_arm = min(shortest_stroke, arm.length())
+  Swing { cut: joint.cut, is_wedge, start: glacier, pivot, arm, shortest_arm }
 }
 
 // The index of the cut that's being changed.
@@ -101,12 +105,20 @@ pub fn Drag.follow(edit self, edit glacier: Glacier, to: Point) -> Refusal? {
 fn Swing.follow(edit self, edit glacier: Glacier, to: Point) -> Refusal? {
   // Adding up small turns keeps the ice from flipping when the pointer goes behind the hinge.
   arm = to - @pivot
-  if arm.length() < shortest_stroke { return none }
-  @turned += @arm.cross(arm).atan2(@arm.dot(arm))
+  if arm.length() < @shortest_arm { return none }
+  @turned += @arm.cross(arm).atan2(@arm.dot(arm)).to_degrees()
   @arm = arm
 
-  target = @start + rounded(@turned.to_degrees()) * glacier.cuts[@cut].side.turn
-  if @is_wedge { glacier.adjust(@cut, :opening, target) } else { glacier.swing(@cut, target) }
+  // A pointer that has gone right round is back where it began.
+  @turned -= F64(rounded(@turned) / 360 * 360)
+
+  cut = @start.cuts[@cut]
+  further = rounded(@turned) * cut.side.turn
+  if @is_wedge { return glacier.adjust(@cut, :opening, cut.opening + further) }
+
+  // Swinging a fork evens its hinges, and swinging it back wouldn't undo that.
+  if cut.is_forked() { glacier = copy @start }
+  glacier.swing(@cut, cut.total_opening() + further)
 }
 
 fn rounded(number: F64) -> Int { number.round().to_int_clamped(-100_000, 100_000) }
