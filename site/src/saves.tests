@@ -82,6 +82,28 @@ test "a score that can't be read is lost alone, and a bad open valley becomes th
   expect cuts_in_each(tab) == [1, 2, 2]
 }
 
+test "a bracket or a quote that's missing from a valley's cuts doesn't cost its score" {
+  tab = open_with(
+    each(
+      `{"current":1,"attempts":[[1,{"cuts":[{"side":"left","position":415,"slant":0,"opening":10},"best":1}]]}`,
+      `{"current":1,"attempts":[[1,{"cuts":[{"side":"left,"position":415,"slant":0,"opening":10}],"best":1}]]}`,
+    )
+  )
+  expect tab.is_visible(notice) and tab.is_visible("The slab is whole.")
+  expect scores(tab)[0] == "1 cut, par 1"
+  tab.click("Add a cut")
+  tab.reload()
+  expect scores(tab)[0] == "1 cut, par 1"
+}
+
+test "a valley whose cuts lack a bracket doesn't take the next one's score" {
+  tab = open_with(
+    `{"current":1,"attempts":[[1,{"cuts":[{"side":"left","position":415,"slant":0,"opening":10}}],`
+      + `[2,{"cuts":[],"best":2}]]}`
+  )
+  expect scores(tab)[..2] == ["Par 1", "2 cuts, par 2"]
+}
+
 test "text that's no save at all starts the game afresh, and says so" {
   text = each("glacier", "", "null", "[1,2]", `{"name":"glacier"}`)
   tab = open_with(text)
