@@ -1,4 +1,5 @@
 import json { Sample }
+import random
 import ./cut { Cut }
 import ./levels { level_at, levels }
 import ./progress { Attempt, Number, Remembered }
@@ -255,4 +256,66 @@ test "a remembered solution whose name is misspelt is damage too" {
   record = record_of(saved, 5)
   damaged = json.encode(saved).replace(record, record.replace("remembered", "remembred"))
   expect read_whole(damaged) is none and salvage(damaged) == without_remembered(saved, 5)
+}
+
+// Where a record's cuts begin and end, with their name and the comma or brace after them.
+fn span_of_cuts(saved: Progress, number: Int) -> (Int, Int) {
+  cuts = `"cuts":` + json.encode(saved.attempts[number].cuts)
+  start = record_of(saved, number).cut_text(cuts).0.size
+  (start, start + cuts.size + 1)
+}
+
+fn has_same_scores(found: Progress, saved: Progress) -> Bool {
+  saved.attempts.all((number, it) => found.attempts.get(number)?.best == it.best)
+    and found.attempts.all((number, it) => saved.attempts.get(number)?.best == it.best)
+}
+
+// Older saves remember no solutions.
+fn older_sample() -> Progress {
+  var saved = sample()
+  for number in saved.attempts.keys() { saved = without_remembered(saved, number) }
+  saved
+}
+
+test "no slip of one character in a valley's cuts changes any valley's score" {
+  set_time_limit(120s)
+  (saved, number) = (each(sample(), guided_sample(), older_sample()), each(2, 1, 5, 12, 3))
+  (text, record) = (json.encode(saved), record_of(saved, number))
+  (start, end) = span_of_cuts(saved, number)
+  for at in start..end {
+    for slip in ["", "[", "]", "\{", "}", `"`, ",", ":", `\`, "x", " ", "7", "-", "é"] {
+      for resumes in [at, at + 1] {
+        found = read(text.replace(record, record[..at] + slip + record[resumes..]))
+        expect has_same_scores(found, saved)
+      }
+    }
+  }
+}
+
+// This junk can't spell the start of a record, which no reader could tell from a real one.
+test "nor does the loss of any run of its cuts, with or without junk in its place" (seed: u32) {
+  marks: List<Text> = ["[", "]", "\{", "}", `"`, ",", ":", `\`, "x"]
+  var dice = random.new(seed)
+  saved = [sample(), guided_sample(), older_sample()][dice.below(3)]
+  number = saved.attempts.keys()[dice.below(5)]
+  (text, record) = (json.encode(saved), record_of(saved, number))
+  (start, end) = span_of_cuts(saved, number)
+  for _ in 0..20 {
+    (one, other) = (start + dice.below(end - start), start + dice.below(end - start))
+    junk = List.filled_by(dice.below(4), _ => marks[dice.below(marks.size)])
+    damaged = record[..min(one, other)] + junk.join("") + record[max(one, other)..]
+    expect has_same_scores(read(text.replace(record, damaged)), saved)
+  }
+}
+
+test "a valley with no score doesn't find one in junk, or in a damaged record after it" {
+  records = each(
+    `[1,{"cuts":[]}],[0,{"best":1}]`,
+    `[1,{"cuts":[]}],2,{"cuts":[],"best":1}]`,
+    `[1,{"cuts":[}],[x,{"cuts":[],"best":1}]`,
+    `[1,{"cuts":[{"best":1}]}]`,
+    `[1,{"cuts":[],"remembered":{"best":1}}],[2,{"cuts":[]}]`,
+  )
+
+  expect salvage(`{"attempts":[` + records + "]}").attempts[1].best is none
 }
