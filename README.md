@@ -63,7 +63,7 @@ At the browser's usual size of text, the slab is at least 32 pixels wide in any 
 
 It's read in part, even if it's no longer JSON:
 
-- A valley whose cuts can't be read opens uncut, and keeps its best score and its remembered solution. One whose score can't be read loses just that.
+- A valley whose cuts can't be read opens uncut, and keeps its best score and its remembered solution, unless the damage itself reads as the start of another record. One whose score can't be read loses just that.
 - A mark that can't be read counts as set, and so does "Solved with the guide". Damage to either costs no cuts or scores. Each is only saved when it's set, and is known by its name or by its value, so it's lost only if both are.
 - A remembered solution that can't be read is dropped alone. It always says whether it's marked, and can't be read without that. It too is known by its name or its value. One that breaks the rules, or doesn't solve its valley, counts as none.
 - A record that can't be read at all is dropped alone.
@@ -124,6 +124,7 @@ The rest is **only tested**, mostly on glaciers that are drawn at random:
 - A swing stops where the ice meets itself. It gives what one straight swing from its start would, and changes nothing if it ends there.
 - A cut is made where its preview was, and on the stroke that drew it, in windows of many shapes.
 - A sound save reads back as it was written. Any value in place of one of its parts costs just that part, and no stray or missing bracket, quote or comma in one record costs another valley anything.
+- No slip of one character in a valley's cuts, and no loss of a run of them, changes any valley's score.
 - No slip of one character in a mark, and no value in its place, clears it or costs anything else. A save that's cut short never has cuts without their mark.
 - No slip of one character in a remembered solution costs anything else, or changes its mark. Nor does one in the valley's cuts or score cost the solution.
 - The guide's sliders are the ones that a plain search finds, which judges every change in full. The sieve that speeds it up agrees with the full verdict.

@@ -67,28 +67,44 @@ fn read_attempt(inside: Str, fields: [Str]) -> Attempt {
     it => not ["cuts", "best", "remembered"].any(name => is_named(it, name))
       and not starts_record(it)
   )
+  searched = if is_well_formed(inside, fields) { "" } else { inside }
   Attempt {
     mark: if others.any(it => has_any(it, mark_words)) { :guided } else { none },
     solved: if others.any(it => has_any(it, solved_words)) { :with_guide } else { none },
     cuts: field<List<Cut>>(fields, "cuts") else [],
-    best: field<Size>(fields, "best"),
-    remembered: field<Remembered>(fields, "remembered") else hidden_solution(inside),
+    best: field<Size>(fields, "best") else hidden_field<Size>(searched, "best"),
+    remembered: field<Remembered>(fields, "remembered")
+      else hidden_field<Remembered>(searched, "remembered"),
   }
 }
 
-// A stray quote or bracket in the cuts or the score would hide the remembered solution. So this
-// looks for its name, as far as the next record, or that record's cuts if its start is damaged too.
-fn hidden_solution(inside: Str) -> Remembered? {
+// A stray quote or bracket would hide the fields after it. So this looks for a field's name, as far
+// as the next record, or that record's cuts if its start is damaged too.
+fn hidden_field<T: Json + Owned>(inside: Str, name: Str) -> T? {
+  quoted = "\"{name}\""
   var cuts_seen = 0
   for at, byte in inside.bytes {
     if byte is not '[' | '"' { continue }
     rest = inside[at..]
     if rest.starts_with(`"cuts"`) { cuts_seen += 1 }
     if starts_record(rest) or cuts_seen > 1 { break }
-    if rest.starts_with(`"remembered"`) { return field<Remembered>(members(rest), "remembered") }
+    if rest.starts_with(quoted) { return field<T>(members(rest), name) }
   }
 
   none
+}
+
+// Any JSON object can be read as this.
+data Object {}
+Object is Json
+
+// Nothing is hidden in a record that's sound JSON, and that ends where another begins or the save
+// ends.
+fn is_well_formed(inside: Str, fields: [Str]) -> Bool {
+  size = closed_size(inside, fields) else return false
+  after = (inside[size..].cut(']').1 else "").trim()
+  (after.starts_with(",[") or after == "]}")
+    and json.try_decode<Object>("\{" + inside[..=size]) is not none
 }
 
 // How much text the fields take, if the record's own brace and bracket come straight after them.
