@@ -104,6 +104,18 @@ test "a valley whose cuts lack a bracket doesn't take the next one's score" {
   expect scores(tab)[..2] == ["Par 1", "2 cuts, par 2"]
 }
 
+test "a score that's impossible counts as none, with no notice, and the cuts are kept" {
+  tab = open_with(
+    `{"current":1,"attempts":[[1,{"cuts":[{"side":"left","position":415,"slant":0,"opening":10}],`
+      + `"best":`
+      + each("0", "2", "999999", "-1")
+      + "}]]}"
+  )
+  expect not tab.is_visible(notice) and tab.value("Opening") == "10" and scores(tab)[0] == "Par 1"
+  tab.type("Opening", "29")
+  expect scores(tab)[0] == "1 cut, par 1"
+}
+
 test "text that's no save at all starts the game afresh, and says so" {
   text = each("glacier", "", "null", "[1,2]", `{"name":"glacier"}`)
   tab = open_with(text)
