@@ -37,7 +37,7 @@ pub view Atlas(on.close) {
 
 view Tile(number: Number, ...button) {
   live level = level_at(number)
-  live best = game.progress.best(number)
+  live best = game.progress.best(number, @level)
 
   <button class="plain tile" aria-label={@level.name} aria-current={number == game.number} ...>
     <Thumbnail

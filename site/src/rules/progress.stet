@@ -3,6 +3,7 @@ import json { Json }
 import ./cut { Cut }
 import ./glacier { Glacier, is_allowed }
 import ./level { Level, judge }
+import ./levels { level_at }
 
 // Levels are numbered from 1.
 pub type Number = Int where 1 <= it <= 9999
@@ -84,7 +85,17 @@ pub fn Progress.solution(self, number: Int, level: Level) -> Ice? {
   (try @attempts.get(number)).solution(level)
 }
 
-pub fn Progress.best(self, number: Int) -> Size? { (try @attempts.get(number)).best }
+pub fn Progress.best(self, number: Int, level: Level) -> Size? {
+  // Whatever the save holds, a score is a number of cuts that the level allows.
+  claim if result is some(cuts) { 1 <= cuts <= level.slab.allowance.cuts }
+
+  // Any such score is believed.
+  claim every cuts in 1..=level.slab.allowance.cuts {
+    (result == cuts) == (@attempts.get(number)?.best == cuts)
+  }
+
+  (try @attempts.get(number)).best
+}
 
 pub fn Progress.is_marked(self, number: Int) -> Bool { @attempts.get(number)?.mark is not none }
 
@@ -94,7 +105,7 @@ pub fn Progress.was_solved_with_guide(self, number: Int) -> Bool {
 
 pub fn Progress.first_unsolved(self, from: Number = 1) -> Number {
   var number = from
-  while @best(number) is not none or @was_solved_with_guide(number) {
+  while @best(number, level_at(number)) is not none or @was_solved_with_guide(number) {
     number = Number.of(number + 1) else break
   }
 
@@ -105,18 +116,25 @@ pub fn Progress.record(edit self, number: Number, level: Level, cuts: [Cut], is_
   spec is_solved = solves(level, cuts)
 
   // A best score is never lost, and only a solution can set one.
-  claim if (old self).best(number) is some(before) { @best(number) is some(now) and now <= before }
-  claim if not is_solved { @best(number) == (old self).best(number) }
-  claim every other: Int { other == number or @best(other) == (old self).best(other) }
+  claim if (old self).best(number, level) is some(before) {
+    @best(number, level) is some(now) and now <= before
+  }
+
+  claim if not is_solved { @best(number, level) == (old self).best(number, level) }
+  claim every other: Int {
+    every its_level: Level {
+      other == number or @best(other, its_level) == (old self).best(other, its_level)
+    }
+  }
 
   // Marked ice never earns a score. If it's a solution, that's noted for good.
-  claim if is_guided { @best(number) == (old self).best(number) }
+  claim if is_guided { @best(number, level) == (old self).best(number, level) }
   claim @was_solved_with_guide(number)
     == ((old self).was_solved_with_guide(number) or (is_solved and is_guided))
 
   // Any other solution scores its number of cuts, unless the level has been solved in fewer.
   claim if is_solved and not is_guided {
-    @best(number) == match (old self).best(number) {
+    @best(number, level) == match (old self).best(number, level) {
       some(fewest) if fewest < cuts.size => fewest
       else => cuts.size
     }
