@@ -64,6 +64,7 @@ At the browser's usual size of text, the slab is at least 32 pixels wide in any 
 It's read in part, even if it's no longer JSON:
 
 - A valley whose cuts can't be read opens uncut, and keeps its best score and its remembered solution, unless the damage itself reads as the start of another record. One whose score can't be read loses just that.
+- A score under 1, or over the valley's allowance of cuts, counts as none, and the rest of that record is kept. A score within the allowance is believed, even under the wrong valley's number. One that isn't a whole number, or doesn't fit in 64 bits, can't be read.
 - A mark that can't be read counts as set, and so does "Solved with the guide". Damage to either costs no cuts or scores. Each is only saved when it's set, and is known by its name or by its value, so it's lost only if both are.
 - A remembered solution that can't be read is dropped alone. It always says whether it's marked, and can't be read without that. It too is known by its name or its value. One that breaks the rules, or doesn't solve its valley, counts as none.
 - A record that can't be read at all is dropped alone.
@@ -71,7 +72,7 @@ It's read in part, even if it's no longer JSON:
 - If the open valley's number can't be read, the game opens in valley 1.
 - Text that's no save at all starts the game afresh.
 
-The page then says "Some saved progress couldn't be read." over the map, until a move or a choice of valley is saved. The damaged text is first kept in the browser as "progress.unread", or as "progress.unread.2" and so on if that's taken. There's no notice for cuts that can be read but break the rules, whose valley opens uncut, for a remembered solution that counts as none, or for any other field with an unknown name, which is skipped.
+The page then says "Some saved progress couldn't be read." over the map, until a move or a choice of valley is saved. The damaged text is first kept in the browser as "progress.unread", or as "progress.unread.2" and so on if that's taken. There's no notice for cuts that can be read but break the rules, whose valley opens uncut, for a score or a remembered solution that counts as none, or for any other field with an unknown name, which is skipped.
 
 ## What the brief left open
 
@@ -109,7 +110,7 @@ These are proved too:
 - **The route.** The hiker goes by *footholds*, which are points on the ice along each crevasse and round each lake. The way is open just when they give her a route from the tent to the flag with no step over 1 m, measured on the ice as it lies. That they're on firm ice, that a step crosses just one crevasse, that she stays dry, and that there are enough of them to find every way across, is only tested.
 - **The highlight.** If she's blocked, crossing the lit gaps would get her through by the footholds, and she needs every one of them. Nothing is lit if the way is open, or if the lakes would stop her anyway. That they never do in a real valley is only tested.
 - **Winning.** A valley is solved just when every section passes the check for rock, and the way is open. That the check is right is only tested.
-- **Scores.** A solution without the guide's mark sets the best score to its number of cuts, unless there's a lower one. No other move changes a score. A marked solution sets "Solved with the guide", and no move clears that. A move never touches another valley's record.
+- **Scores.** Whatever the save holds, a score is from 1 to the valley's allowance, and any saved score in that range counts. A solution with at least one cut, and without the guide's mark, sets the best score to its number of cuts, unless there's a lower one. No other move changes a score. A marked solution sets "Solved with the guide", and no move clears that. A move never touches another valley's record.
 - **Saved cuts** come back just when they keep the rules, and with their mark. A whole slab is never marked. That Do it marks the ice, and that later moves keep the mark, is only tested.
 - **The remembered solution.** Whatever the save holds, the ice for Back to solved keeps the rules and solves the valley. A move that solves the valley is remembered, with its mark, unless the remembered solution has fewer cuts. No other move changes it, so it's only ever replaced by one with as few cuts. That an older save's solved ice counts as remembered is only tested. So is that the button and B bring it back as one step for Undo.
 - **The advice.** There's none just when the valley is solved, and Do it keeps the rules. If it moves sliders, that solves the valley. Otherwise it sets a hinted cut or heals the extra ones, and from any ice it reaches a solution or the hinted cuts in no more presses than par. That the hinted cuts solve the valley, and keep the rules one by one, is only tested, in all 9,999 valleys. It's also only tested that the guide misses no change of sliders, that it picks the right move, and that its words match what Do it does.

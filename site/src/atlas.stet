@@ -6,7 +6,7 @@ import ./map/paths
 import ./rules/footing { Pool }
 import ./rules/glacier { Glacier }
 import ./rules/level { Level, map_height, map_width }
-import ./rules/levels { level_at, levels }
+import ./rules/levels { levels }
 import ./rules/progress { Number }
 import ./rules/section { Section }
 
@@ -20,10 +20,11 @@ pub view Atlas(on.close) {
       </button>
     </header>
     <ol>
-      for number in 1..=game.progress.first_unsolved(from: levels.size + 2) {
+      for (number, level) in game.progress.levels_until_unsolved(levels.size + 2) key number {
         <li>
           <Tile
             number={number}
+            level={level}
             on.click={
               game.open_level(number)
               on.close()
@@ -35,26 +36,21 @@ pub view Atlas(on.close) {
   </dialog.Dialog>
 }
 
-view Tile(number: Number, ...button) {
-  live level = level_at(number)
-  live best = game.progress.best(number, @level)
+view Tile(number: Number, level: Level, ...button) {
+  live best = game.progress.best(number, level)
 
-  <button class="plain tile" aria-label={@level.name} aria-current={number == game.number} ...>
-    <Thumbnail
-      number={number}
-      level={@level}
-      glacier={game.progress.resume(number, @level).glacier}
-    />
-    <strong>"{number}. {@level.name}"</strong>
+  <button class="plain tile" aria-label={level.name} aria-current={number == game.number} ...>
+    <Thumbnail number={number} level={level} glacier={game.progress.resume(number, level).glacier}/>
+    <strong>"{number}. {level.name}"</strong>
     if @best is some(cuts) {
-      <small class="score solved" class.par={cuts <= @level.par()}>
-        <Icon name={if cuts <= @level.par() { icons.star } else { icons.check }}/>
-        "{cuts.with_noun("cut", "cuts")}, par {@level.par()}"
+      <small class="score solved" class.par={cuts <= level.par()}>
+        <Icon name={if cuts <= level.par() { icons.star } else { icons.check }}/>
+        "{cuts.with_noun("cut", "cuts")}, par {level.par()}"
       </small>
     } else if game.progress.was_solved_with_guide(number) {
       <small class="score solved"><Icon name={icons.check}/>"Solved with the guide"</small>
     } else {
-      <small class="score">"Par {@level.par()}"</small>
+      <small class="score">"Par {level.par()}"</small>
     }
   </button>
 }

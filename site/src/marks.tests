@@ -1,4 +1,5 @@
 // Ice that the guide has moved is marked, and earns no score.
+import json
 import test_tabs { css }
 import ./player { coaching, go_to, is_marked, make_cut, open_game, open_with, play_solution, score }
 import ./rules/cut { Cut }
@@ -52,9 +53,11 @@ test "the mark goes when the slab is whole, and Undo and Redo bring back each ic
 }
 
 test "marked ice leaves a score alone, even one that it would beat" {
-  tab = open_with(marked.replace(`10}]`, `10}],"best":2`))
-  tab.type("Opening", "29")
-  expect coaching(tab).starts_with("Solved with the guide") and score(tab, 1) == "2 cuts, par 1"
+  cuts = json.encode([Cut { side: :left, position: 120 }] + levels[5].solution)
+  tab = open_with(`{"current":6,"attempts":[[6,{"mark":"guided","cuts":` + cuts + `,"best":3}]]}`)
+  tab.click("Heal")
+  expect coaching(tab).starts_with("Solved with the guide, in 2 cuts")
+    and score(tab, 6) == "3 cuts, par 2"
 }
 
 test "a tab takes up another's mark, even if the cuts are the same" {
@@ -74,13 +77,13 @@ test "saved cuts that are dropped take their mark with them" {
 }
 
 test "a mark that can't be read counts as set, with the notice, and costs no cuts or score" {
-  scored = marked.replace(`10}]`, `10}],"best":2`)
+  scored = marked.replace(`10}]`, `10}],"best":1`)
   damaged = scored.replace(`"mark":"guided"`, each(`"mark":null`, `"mark":"gui`, `"mork":"guided"`))
   tab = open_with(damaged)
   expect tab.is_visible("Some saved progress couldn't be read.")
-  expect is_marked(tab) and tab.value("Opening") == "10"
+  expect is_marked(tab) and tab.value("Opening") == "10" and score(tab, 1) == "1 cut, par 1"
   tab.type("Opening", "29")
   tab.reload()
-  expect is_marked(tab) and score(tab, 1) == "2 cuts, par 1"
+  expect is_marked(tab) and score(tab, 1) == "1 cut, par 1"
   expect tab.stored(:local, "progress.unread") == damaged
 }

@@ -2,7 +2,7 @@
 import json
 import test_tabs { BrowserTab, css }
 import ./player { coaching, go_to, open_game, open_with, play_solution }
-import ./rules/levels { levels }
+import ./rules/levels { level_at, levels }
 
 with test_tabs
 
@@ -114,6 +114,13 @@ test "a score that's impossible counts as none, with no notice, and the cuts are
   expect not tab.is_visible(notice) and tab.value("Opening") == "10" and scores(tab)[0] == "Par 1"
   tab.type("Opening", "29")
   expect scores(tab)[0] == "1 cut, par 1"
+}
+
+test "a generated valley's score is held to its allowance too, in showing the next valley" {
+  (allowed, extra) = (level_at(12).slab.allowance.cuts, each(0, 1))
+  tab = open_with(`{"attempts":[[12,{"cuts":[],"best":` + "{allowed + extra}}]]}")
+  tab.click("Valleys")
+  expect tab.count(css(".tile")) == 13 - extra and tab.count(css(".solved")) == 1 - extra
 }
 
 test "text that's no save at all starts the game afresh, and says so" {

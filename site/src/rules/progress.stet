@@ -11,14 +11,15 @@ pub type Number = Int where 1 <= it <= 9999
 pub data Progress { current: Number = 1, attempts: Map<Int, Attempt> = Map() }
 pub Progress is Json
 
-// `best` is the fewest cuts that the level has been solved with, unguided. `mark` is on these cuts,
-// and `solved` stays once it's set. Those two are only written when they're set, and come first so
-// that a save that's cut short can't keep the cuts without their mark.
+// `best` is the fewest cuts that the level has been solved with, unguided. A save may have any
+// number there, so read it with `Progress.best`. `mark` is on these cuts, and `solved` stays once
+// it's set. Those two are only written when they're set, and come first so that a save that's cut
+// short can't keep the cuts without their mark.
 pub data Attempt {
   mark: Mark? = none,
   solved: Aid? = none,
   cuts: List<Cut> = [],
-  best: Size? = none,
+  best: Int? = none,
   remembered: Remembered? = none,
 }
 
@@ -94,7 +95,8 @@ pub fn Progress.best(self, number: Int, level: Level) -> Size? {
     (result == cuts) == (@attempts.get(number)?.best == cuts)
   }
 
-  (try @attempts.get(number)).best
+  saved = try @attempts.get(number)?.best
+  if 1 <= saved <= level.slab.allowance.cuts { saved } else { none }
 }
 
 pub fn Progress.is_marked(self, number: Int) -> Bool { @attempts.get(number)?.mark is not none }
@@ -103,13 +105,16 @@ pub fn Progress.was_solved_with_guide(self, number: Int) -> Bool {
   @attempts.get(number)?.solved is not none
 }
 
-pub fn Progress.first_unsolved(self, from: Number = 1) -> Number {
-  var number = from
-  while @best(number, level_at(number)) is not none or @was_solved_with_guide(number) {
-    number = Number.of(number + 1) else break
+// Each level with its number, as far as the first unsolved one that's numbered `from` or more.
+pub fn Progress.levels_until_unsolved(self, from: Number) -> List<(Number, Level)> {
+  var found = List<(Number, Level)>(), number: Number = 1
+  loop {
+    level = level_at(number)
+    is_solved = @best(number, level) is not none or @was_solved_with_guide(number)
+    found.push((number, level))
+    if number >= from and not is_solved { return found }
+    number = Number.of(number + 1) else return found
   }
-
-  number
 }
 
 pub fn Progress.record(edit self, number: Number, level: Level, cuts: [Cut], is_guided: Bool) {
@@ -132,8 +137,11 @@ pub fn Progress.record(edit self, number: Number, level: Level, cuts: [Cut], is_
   claim @was_solved_with_guide(number)
     == ((old self).was_solved_with_guide(number) or (is_solved and is_guided))
 
+  // There's no score of 0, so a whole slab earns none.
+  claim if cuts.size == 0 { @best(number, level) == (old self).best(number, level) }
+
   // Any other solution scores its number of cuts, unless the level has been solved in fewer.
-  claim if is_solved and not is_guided {
+  claim if is_solved and not is_guided and cuts.size > 0 {
     @best(number, level) == match (old self).best(number, level) {
       some(fewest) if fewest < cuts.size => fewest
       else => cuts.size
@@ -161,6 +169,7 @@ pub fn Progress.record(edit self, number: Number, level: Level, cuts: [Cut], is_
     other == number or @attempts.get(other) == (old @attempts).get(other)
   }
 
+  best = @best(number, level)
   earlier = @solution(number, level)
   latest = solved_ice(level, cuts, is_guided)
   is_beaten = earlier is some(ice) and ice.glacier.cuts.size < cuts.size
@@ -174,8 +183,8 @@ pub fn Progress.record(edit self, number: Number, level: Level, cuts: [Cut], is_
   if latest is none { return }
   if is_guided {
     attempt.solved = :with_guide
-  } else {
-    attempt.best = min(cuts.size, attempt.best else cuts.size)
+  } else if not cuts.is_empty() {
+    attempt.best = min(cuts.size, best else cuts.size)
   }
 }
 

@@ -72,7 +72,7 @@ fn read_attempt(inside: Str, fields: [Str]) -> Attempt {
     mark: if others.any(it => has_any(it, mark_words)) { :guided } else { none },
     solved: if others.any(it => has_any(it, solved_words)) { :with_guide } else { none },
     cuts: field<List<Cut>>(fields, "cuts") else [],
-    best: field<Size>(fields, "best") else hidden_field<Size>(searched, "best"),
+    best: field<Int>(fields, "best") else hidden_field<Int>(searched, "best"),
     remembered: field<Remembered>(fields, "remembered")
       else hidden_field<Remembered>(searched, "remembered"),
   }

@@ -73,7 +73,7 @@ test "any value in place of one part of a save costs just that part" (
       (`"cuts":` + cuts, `"cuts":` + bad)
     }
     :best => {
-      expected.attempts[5].best = json.try_decode<Size>(bad)
+      expected.attempts[5].best = json.try_decode<Int>(bad)
       (cuts + `,"best":` + best, cuts + `,"best":` + bad)
     }
   }
