@@ -38,7 +38,7 @@ If the save has no solution for a valley, as older ones don't, ice that was left
 
 ## The guide
 
-The Guide button, or G, turns it on and off, and a reload or another valley turns it off. It advises on the ice as the last finished move left it, and outlines the result on the map. It answers within five seconds, and play goes on meanwhile. Asking changes nothing in the ice, Undo, Redo or the save. The advice is the first of these that applies:
+The Guide button, or G, turns it on and off, and a reload or another valley turns it off. It advises on the ice as the last finished move left it, and outlines the result on the map. It answers within five seconds, and play goes on meanwhile. Those seconds start once its script has arrived or failed to, so it waits for as long as that download stalls. Asking changes nothing in the ice, Undo, Redo or the save. The advice is the first of these that applies:
 
 1. The valley is solved, so there's nothing to do.
 2. One slider would solve it: the change with the fewest notches. A notch is one press of an arrow key.
