@@ -1,9 +1,10 @@
-import test_tabs { css, open_blank_tab, open_tab }
+import test_tabs { css }
+import ./player { open_game }
 
 with test_tabs
 
 test "the first valley has one straight slab, which runs onto the rock" {
-  tab = open_tab("/")
+  tab = open_game()
   expect tab.is_visible("First Crack")
   expect tab.count(css(".section")) == 1
   expect tab.attribute(css(".section"), "transform")
@@ -12,7 +13,7 @@ test "the first valley has one straight slab, which runs onto the rock" {
 }
 
 test "the help opens and closes, and its keys don't reach the ice behind it" {
-  tab = open_tab("/")
+  tab = open_game()
   tab.click("How to play")
   expect tab.count(css("dialog figure")) == 3
   tab.press("c")
@@ -21,9 +22,7 @@ test "the help opens and closes, and its keys don't reach the ice behind it" {
 }
 
 test "in a tall window, the map doesn't hide a button that Shift+Tab comes back to" {
-  tab = open_blank_tab()
-  tab.resize(900, 1000)
-  tab.visit("/")
+  tab = open_game(width: 900, height: 1000)
   tab.focus("Hint")
   while not tab.is_focused("Valleys") { tab.press("shift+tab") }
   expect not tab.bounding_box("Valleys").overlaps(tab.bounding_box(css(".stage")))
@@ -32,9 +31,7 @@ test "in a tall window, the map doesn't hide a button that Shift+Tab comes back 
 test "each of the panel's controls is in sight when it has the focus, in a window of any shape" {
   set_time_limit(120s)
   (width, height) = each((900, 1000), (390, 700), (1244, 800), (740, 340), (560, 540), (683, 684))
-  tab = open_blank_tab()
-  tab.resize(width, height)
-  tab.visit("/")
+  tab = open_game(width: width, height: height)
   tab.press("c")
   tab.focus("Valleys")
   for (key, last) in [("tab", "Hint"), ("shift+tab", "Valleys")] {
@@ -49,5 +46,5 @@ test "each of the panel's controls is in sight when it has the focus, in a windo
 
 test "nothing panics or hangs, whatever is pressed" {
   set_time_limit(120s)
-  open_tab("/").run_random_steps(100)
+  open_game().run_random_steps(100)
 }

@@ -1,21 +1,20 @@
 import test_tabs { BrowserTab, css, wait }
 import ./player {
-  coaching, cut_first_valley, go_to, make_cut, open_game, play_solution, start_drag,
+  coaching, cut_first_valley, go_to, make_cut, open_game, play_solution, praise, readings, score,
+  scores, start_drag, valley,
 }
 import ./rules/cut { Cut }
 import ./rules/levels { level_at, levels }
 
 with test_tabs
 
-fn praise(tab: BrowserTab) -> List<Text> { tab.texts(css(".victory strong")) }
-
 test "every valley can be solved from the panel, one after another" {
   set_time_limit(120s)
   tab = open_game()
   for level in levels {
-    expect tab.texts(css("h2")) == [level.name] and praise(tab).is_empty()
+    expect valley(tab) == level.name and praise(tab) == ""
     play_solution(tab, level.solution)
-    expect praise(tab) == ["Solved on par, in {level.par().with_noun("cut", "cuts")}"]
+    expect praise(tab) == "Solved on par, in {level.par().with_noun("cut", "cuts")}"
     tab.click("Next valley")
   }
 }
@@ -28,7 +27,7 @@ test "solving the last valley in the atlas brings another" {
   play_solution(tab, level_at(12).solution)
   tab.click("Next valley")
   tab.reload()
-  expect tab.texts(css("h2")) == [level_at(13).name]
+  expect valley(tab) == level_at(13).name
   tab.click("Valleys")
   expect tab.count(css(".tile")) == 13
 }
@@ -37,7 +36,7 @@ test "a spare cut is over par, and the best score stays when the ice is started 
   tab = open_game()
   go_to(tab, "Meltwater")
   play_solution(tab, [Cut { side: :left, position: 120 }] + levels[5].solution)
-  expect praise(tab) == ["Solved in 3 cuts. Par is 2"]
+  expect praise(tab) == "Solved in 3 cuts. Par is 2"
   tab.click("Valleys")
   expect tab.texts(css(".solved")) == ["3 cuts, par 2"] and tab.count(css(".par")) == 0
   tab.click("Close")
@@ -54,7 +53,7 @@ test "ice that fits isn't a solution while the hiker is blocked" {
   go_to(tab, "Mind the Gap")
   make_cut(tab, Cut { side: :right, position: 459, opening: 64 })
   expect coaching(tab) == "The ice fits, but the hiker can't step across a yellow gap."
-  expect praise(tab).is_empty() and tab.texts(css(".gap-label")) == ["1.49 m"]
+  expect praise(tab) == "" and tab.texts(css(".gap-label")) == ["1.49 m"]
 
   // She walks to the brink, and waits there.
   wait(6s)
@@ -66,12 +65,11 @@ test "a way across isn't a solution while the ice is on rock, and nor is ice tha
   tab = open_game()
   make_cut(tab, Cut { side: :left, position: 415, opening: 10 })
   expect tab.texts(css(".goals .met")) == ["The hiker's widest step is 0.25 m"]
-  expect praise(tab).is_empty()
+  expect praise(tab) == ""
   go_to(tab, "Mind the Gap")
   make_cut(tab, Cut { side: :right, position: 459, opening: 64 })
   expect tab.texts(css(".goals .met")) == ["The ice fits between the walls"]
-  tab.click("Valleys")
-  expect tab.texts(css(".score"))[..3] == ["Par 1", "Par 2", "Par 2"]
+  expect scores(tab)[..3] == ["Par 1", "Par 2", "Par 2"]
 }
 
 test "undo and redo score the ice that they bring back, and not the ice that they take away" {
@@ -89,11 +87,10 @@ test "swinging through the answer doesn't count, unless the ice is left there" {
   tab = open_game()
   cut_first_valley(tab)
   start_drag(tab, (845.0, 250.0), (845.0, 410.0))
-  expect praise(tab).is_empty()
+  expect praise(tab) == ""
   tab.press("escape")
   tab.pointer_up()
-  tab.click("Valleys")
-  expect tab.texts(css(".score"))[0] == "Par 1"
+  expect score(tab, 1) == "Par 1"
 }
 
 test "each valley is as it was left, after a visit to another or a reload" {
@@ -104,9 +101,9 @@ test "each valley is as it was left, after a visit to another or a reload" {
   make_cut(tab, Cut { side: :left, position: 250, opening: 7 })
   tab.click("Undo")
   tab.reload()
-  expect tab.is_visible("The Dogleg") and tab.texts(css(".reading")) == ["0°", "25.0 m", "square"]
+  expect tab.is_visible("The Dogleg") and readings(tab) == ["0°", "25.0 m", "square"]
   go_to(tab, "First Crack")
-  expect tab.texts(css(".reading")) == ["12°", "30.0 m", "square"]
+  expect readings(tab) == ["12°", "30.0 m", "square"]
 }
 
 test "saved cuts that break a rule are dropped" {

@@ -4,13 +4,11 @@ import test_tabs { BrowserTab, css }
 import ./rules/cut { Fork }
 import ./rules/levels { levels }
 import ./player {
-  along, cut_first_valley, go_to, make_cut, open_game, open_touch_screen, play_solution, point_at,
+  along, cut_first_valley, go_to, ice, make_cut, open_game, play_solution, point_at, readings,
   scroll_just_to, start_drag, traces,
 }
 
 with test_tabs
-
-fn readings(tab: BrowserTab) -> List<Text> { tab.texts(css(".reading")) }
 
 test "a tab that was left open doesn't wipe the cuts that are made in another" {
   (idle, busy) = (open_game(), open_game())
@@ -69,8 +67,6 @@ fn make(tab: BrowserTab, move: Move) {
 fn drawn_move(edit dice: Rng) -> Move {
   if dice.chance(0.3) { :add } else { Move.all[dice.below(Move.all.size)] }
 }
-
-fn ice(tab: BrowserTab) -> Text? { tab.attribute(css(".ice-shadow"), "d") }
 
 fn open_serpent() -> BrowserTab {
   tab = open_game()
@@ -171,7 +167,7 @@ fn perform(tab: BrowserTab, gesture: Gesture, is_touch: Bool, calls_off: Bool = 
 test "any drag that's called off leaves no trace, and the next one works as usual" {
   set_time_limit(120s)
   (is_touch, first) = (each(false, true), each(0, 3, 6))
-  tab = if is_touch { open_touch_screen() } else { open_game() }
+  tab = open_game(has_touch: is_touch)
   go_to(tab, "The Horseshoe")
   make_cut(tab, Cut { side: :left, position: 300 })
   make_cut(tab, Cut { side: :left, position: 600, fork: Fork { spread: 30 } })
@@ -202,7 +198,7 @@ test "any drag that's called off leaves no trace, and the next one works as usua
 test "a touch that scrolls leaves no trace, wherever it starts and whichever way it goes" {
   set_time_limit(120s)
   (right, down) = each((0.0, -96.0), (-40.0, 96.0), (-96.0, -96.0))
-  tab = open_touch_screen(width: 390, height: 750)
+  tab = open_game(width: 390, height: 750, has_touch: true)
   go_to(tab, "The Horseshoe")
   make_cut(tab, Cut { side: :left, position: 600, fork: Fork { spread: 30 } })
   tab.type("Opening", "20")
@@ -247,7 +243,7 @@ test "whatever move comes in the middle of a slider's drag, the rest of it chang
     [Intrusion.finger_on_tab, :finger_on_map, :key("end"), :other_tab],
   )
 
-  tab = open_touch_screen()
+  tab = open_game(has_touch: true)
   go_to(tab, "The Dogleg")
   play_solution(tab, levels[1].solution)
   for turn, intrusion in intrusions {

@@ -1,7 +1,10 @@
 // Ice that the guide has moved is marked, and earns no score.
 import json
 import test_tabs { css }
-import ./player { coaching, go_to, is_marked, make_cut, open_game, open_with, play_solution, score }
+import ./player {
+  coaching, go_to, has_notice, is_marked, make_cut, open_game, open_with, play_solution, praise,
+  score,
+}
 import ./rules/cut { Cut }
 import ./rules/levels { levels }
 
@@ -21,7 +24,7 @@ test "a mark stays through moves, a reload and another valley, and marked ice ea
   tab.reload()
   expect is_marked(tab) and score(tab, 1) == "Par 1"
   tab.type("Opening", "29")
-  expect tab.texts(css(".victory strong")) == ["Solved with the guide, in 1 cut"]
+  expect praise(tab) == "Solved with the guide, in 1 cut"
   expect score(tab, 1) == "Solved with the guide"
 }
 
@@ -80,7 +83,7 @@ test "a mark that can't be read counts as set, with the notice, and costs no cut
   scored = marked.replace(`10}]`, `10}],"best":1`)
   damaged = scored.replace(`"mark":"guided"`, each(`"mark":null`, `"mark":"gui`, `"mork":"guided"`))
   tab = open_with(damaged)
-  expect tab.is_visible("Some saved progress couldn't be read.")
+  expect has_notice(tab)
   expect is_marked(tab) and tab.value("Opening") == "10" and score(tab, 1) == "1 cut, par 1"
   tab.type("Opening", "29")
   tab.reload()

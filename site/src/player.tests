@@ -1,21 +1,27 @@
-// What page tests do to the map, and read from it.
+// What page tests do to the game, and read from it.
 import test_tabs { BrowserTab, css, open_blank_tab, wait }
 import ./rules/cut { Cut }
 
-// The map is drawn smaller than its own units here, and has room to spare above and below.
-pub fn open_game() -> BrowserTab {
+// In the usual window, the map is drawn smaller than its own units, and has room to spare above and
+// below.
+pub fn open_game(width: Int = 1244, height: Int = 800, has_touch: Bool = false) -> BrowserTab {
   tab = open_blank_tab()
-  tab.resize(1244, 800)
+  tab.resize(width, height)
+  if has_touch { tab.add_touch_screen() }
   tab.visit("/")
   tab
 }
 
-pub fn open_touch_screen(width: Int = 1244, height: Int = 800) -> BrowserTab {
-  tab = open_blank_tab()
-  tab.resize(width, height)
-  tab.add_touch_screen()
-  tab.visit("/")
+pub fn open_with(save: Str) -> BrowserTab {
+  tab = open_game()
+  tab.store(:local, "progress", save, is_heard: false)
+  tab.reload()
   tab
+}
+
+pub fn go_to(tab: BrowserTab, name: Str) {
+  tab.click("Valleys")
+  tab.click(name)
 }
 
 pub fn point_at(tab: BrowserTab, x: F64, y: F64) { tab.point_at(css(".board"), x, y) }
@@ -31,6 +37,9 @@ pub fn drag(tab: BrowserTab, from: (F64, F64), to: (F64, F64)) {
   tab.pointer_up()
 }
 
+// In the first valley, this cuts from the left at 41.5 m, and leaves a hinge at (545, 290).
+pub fn cut_first_valley(tab: BrowserTab) { drag(tab, (545.0, 180.0), (545.0, 260.0)) }
+
 // The thumb is 16 pixels wide, and this is where its middle is, that share of the way along.
 pub fn along(tab: BrowserTab, slider: Str, share: F64) -> F64 {
   8.0 + (tab.bounding_box(slider).width - 16.0) * share
@@ -40,31 +49,18 @@ pub fn point_at_opening(tab: BrowserTab, degrees: F64) {
   tab.point_at("Opening", along(tab, "Opening", degrees / 90.0), 12.0)
 }
 
+// Takes hold of the Opening slider at one angle, and drags it to another without letting go.
+pub fn start_opening_drag(tab: BrowserTab, from: F64, to: F64) {
+  point_at_opening(tab, from)
+  tab.pointer_down()
+  point_at_opening(tab, to)
+}
+
 // Scrolls the panel from its top, until a control is just above that many pixels down the window.
 pub fn scroll_just_to(tab: BrowserTab, control: Str, bottom: Int) {
   tab.scroll_by(control, 0.0, -2000.0)
   box = tab.bounding_box(control)
   tab.scroll_by("Valleys", 0.0, max(0.0, (box.y + box.height).ceil() - F64(bottom)))
-}
-
-// In the first valley, this cuts from the left at 41.5 m, and leaves a hinge at (545, 290).
-pub fn cut_first_valley(tab: BrowserTab) { drag(tab, (545.0, 180.0), (545.0, 260.0)) }
-
-// How the section with this index is drawn.
-pub fn placement(tab: BrowserTab, index: Int) -> Text? {
-  tab.attribute(css(".section:has(#section-{index})"), "transform")
-}
-
-// The screen's text has each slider's value, and says which cut is selected.
-pub fn traces(tab: BrowserTab) -> (Text, Text?, Text?) {
-  (tab.screen(), tab.attribute(css(".ice-shadow"), "d"), tab.stored(:local, "progress"))
-}
-
-pub fn coaching(tab: BrowserTab) -> Text { tab.texts(css(".coach")).join("") }
-
-pub fn go_to(tab: BrowserTab, valley: Str) {
-  tab.click("Valleys")
-  tab.click(valley)
 }
 
 // Makes a cut with the panel's buttons and sliders, below all the others.
@@ -86,25 +82,59 @@ pub fn play_solution(tab: BrowserTab, cuts: [Cut]) {
   for cut in cuts { make_cut(tab, cut) }
 }
 
-pub fn open_with(save: Str) -> BrowserTab {
-  tab = open_game()
-  tab.store(:local, "progress", save, is_heard: false)
-  tab.reload()
-  tab
+// Presses Do it, once the guide has had time to answer.
+pub fn do_it(tab: BrowserTab) {
+  _ = advice(tab)
+  tab.click("Do it")
 }
 
-pub fn is_marked(tab: BrowserTab) -> Bool { tab.is_visible("Guided, so no score") }
+// The outline of the ice, as it's drawn.
+pub fn ice(tab: BrowserTab) -> Text? { tab.attribute(css(".ice-shadow"), "d") }
 
-// What Valleys says of the valley that has this number.
-pub fn score(tab: BrowserTab, number: Int) -> Text {
-  tab.click("Valleys")
-  found = tab.texts(css(".score"))
-  tab.click("Close")
-  found[number - 1]
+// How the section with this index is drawn.
+pub fn placement(tab: BrowserTab, index: Int) -> Text? {
+  tab.attribute(css(".section:has(#section-{index})"), "transform")
 }
+
+// What the selected cut's sliders read, from the top.
+pub fn readings(tab: BrowserTab) -> List<Text> { tab.texts(css(".reading")) }
+
+// The selected cut's name, such as "Cut 1".
+pub fn selected(tab: BrowserTab) -> Text { text_of(tab, "[role=tab][aria-selected=true]") }
+
+// The line over the map.
+pub fn coaching(tab: BrowserTab) -> Text { text_of(tab, ".coach") }
+
+// This is empty unless the valley is solved.
+pub fn praise(tab: BrowserTab) -> Text { text_of(tab, ".victory strong") }
 
 // What the guide says, once it has had time to answer.
 pub fn advice(tab: BrowserTab) -> Text {
   wait(100ms)
-  tab.texts(css(".advice")).join("")
+  text_of(tab, ".advice")
+}
+
+pub fn valley(tab: BrowserTab) -> Text { text_of(tab, "h2") }
+
+fn text_of(tab: BrowserTab, selector: Str) -> Text { tab.texts(css(selector)).join("") }
+
+pub fn is_marked(tab: BrowserTab) -> Bool { tab.is_visible("Guided, so no score") }
+
+pub fn has_notice(tab: BrowserTab) -> Bool {
+  tab.is_visible("Some saved progress couldn't be read.")
+}
+
+// What Valleys says of each valley.
+pub fn scores(tab: BrowserTab) -> List<Text> {
+  tab.click("Valleys")
+  found = tab.texts(css(".score"))
+  tab.click("Close")
+  found
+}
+
+pub fn score(tab: BrowserTab, number: Int) -> Text { scores(tab)[number - 1] }
+
+// The screen's text has each slider's value, and says which cut is selected.
+pub fn traces(tab: BrowserTab) -> (Text, Text?, Text?) {
+  (tab.screen(), ice(tab), tab.stored(:local, "progress"))
 }

@@ -1,12 +1,12 @@
 // A damaged save is read in part.
 import json
 import test_tabs { BrowserTab, css }
-import ./player { coaching, go_to, open_game, open_with, play_solution }
+import ./player {
+  coaching, go_to, has_notice, open_game, open_with, play_solution, score, scores, valley,
+}
 import ./rules/levels { level_at, levels }
 
 with test_tabs
-
-const notice = "Some saved progress couldn't be read."
 
 // The first three valleys, solved on par, with Mind the Gap open.
 const sound = `{"current":3,"attempts":[`
@@ -31,15 +31,6 @@ fn with_solutions() -> Text {
 
 const all_scores: List<Text> = ["1 cut, par 1", "2 cuts, par 2", "2 cuts, par 2"]
 
-fn valley(tab: BrowserTab) -> Text { tab.texts(css("h2")).join("") }
-
-fn scores(tab: BrowserTab) -> List<Text> {
-  tab.click("Valleys")
-  found = tab.texts(css(".score"))
-  tab.click("Close")
-  found[..3]
-}
-
 fn cuts_in_each(tab: BrowserTab) -> List<Int> {
   levels[..3].map(level => {
     go_to(tab, level.name)
@@ -49,14 +40,14 @@ fn cuts_in_each(tab: BrowserTab) -> List<Int> {
 
 test "a first visit gives no notice, and nor does the save that it makes" {
   tab = open_game()
-  expect not tab.is_visible(notice)
+  expect not has_notice(tab)
   for level in levels[..3] {
     go_to(tab, level.name)
     play_solution(tab, level.solution)
   }
 
   tab.reload()
-  expect not tab.is_visible(notice) and tab.stored(:local, "progress") == with_solutions()
+  expect not has_notice(tab) and tab.stored(:local, "progress") == with_solutions()
   expect tab.stored_keys(:local) == ["progress"]
 }
 
@@ -64,10 +55,10 @@ test "an opening of 91 degrees costs just that valley's cuts, and the text is ke
   damaged = sound.replace(`"opening":37`, `"opening":91`)
   tab = open_with(damaged)
   expect valley(tab) == "Mind the Gap" and coaching(tab).starts_with("Solved on par")
-  expect tab.is_visible(notice) and scores(tab) == all_scores
+  expect has_notice(tab) and scores(tab)[..3] == all_scores
   tab.click("Other side")
   tab.reload()
-  expect not tab.is_visible(notice) and scores(tab) == all_scores
+  expect not has_notice(tab) and scores(tab)[..3] == all_scores
   expect tab.stored(:local, "progress.unread") == damaged
   expect cuts_in_each(tab) == [1, 0, 2]
 }
@@ -78,7 +69,7 @@ test "a score that can't be read is lost alone, and a bad open valley becomes th
     sound.replace(`37}],"best":2`, `37}],"best":` + word).replace(`"current":3`, `"current":0`)
   )
   expect valley(tab) == "First Crack" and coaching(tab).starts_with("Solved on par")
-  expect tab.is_visible(notice) and scores(tab) == ["1 cut, par 1", "Par 2", "2 cuts, par 2"]
+  expect has_notice(tab) and scores(tab)[..3] == ["1 cut, par 1", "Par 2", "2 cuts, par 2"]
   expect cuts_in_each(tab) == [1, 2, 2]
 }
 
@@ -89,11 +80,11 @@ test "a bracket or a quote that's missing from a valley's cuts doesn't cost its 
       `{"current":1,"attempts":[[1,{"cuts":[{"side":"left,"position":415,"slant":0,"opening":10}],"best":1}]]}`,
     )
   )
-  expect tab.is_visible(notice) and tab.is_visible("The slab is whole.")
-  expect scores(tab)[0] == "1 cut, par 1"
+  expect has_notice(tab) and tab.is_visible("The slab is whole.")
+  expect score(tab, 1) == "1 cut, par 1"
   tab.click("Add a cut")
   tab.reload()
-  expect scores(tab)[0] == "1 cut, par 1"
+  expect score(tab, 1) == "1 cut, par 1"
 }
 
 test "a valley whose cuts lack a bracket doesn't take the next one's score" {
@@ -111,9 +102,9 @@ test "a score that's impossible counts as none, with no notice, and the cuts are
       + each("0", "2", "999999", "-1")
       + "}]]}"
   )
-  expect not tab.is_visible(notice) and tab.value("Opening") == "10" and scores(tab)[0] == "Par 1"
+  expect not has_notice(tab) and tab.value("Opening") == "10" and score(tab, 1) == "Par 1"
   tab.type("Opening", "29")
-  expect scores(tab)[0] == "1 cut, par 1"
+  expect score(tab, 1) == "1 cut, par 1"
 }
 
 test "a generated valley's score is held to its allowance too, in showing the next valley" {
@@ -126,10 +117,10 @@ test "a generated valley's score is held to its allowance too, in showing the ne
 test "text that's no save at all starts the game afresh, and says so" {
   text = each("glacier", "", "null", "[1,2]", `{"name":"glacier"}`)
   tab = open_with(text)
-  expect tab.is_visible(notice) and valley(tab) == "First Crack"
+  expect has_notice(tab) and valley(tab) == "First Crack"
   expect tab.is_visible("The slab is whole.")
   tab.click("Add a cut")
-  expect not tab.is_visible(notice) and tab.stored(:local, "progress.unread") == text
+  expect not has_notice(tab) and tab.stored(:local, "progress.unread") == text
 }
 
 test "damage that's done while the page is open costs no more, whether or not the page hears of it" {
@@ -137,12 +128,12 @@ test "damage that's done while the page is open costs no more, whether or not th
   tab = open_with(each(sound, `{"current":1}`, "glacier"))
   damaged = sound.replace(`"opening":37`, `"opening":91`)
   tab.store(:local, "progress", damaged, is_heard: is_heard)
-  expect not is_heard or (tab.is_visible(notice) and scores(tab) == all_scores)
+  expect not is_heard or (has_notice(tab) and scores(tab)[..3] == all_scores)
   go_to(tab, "The Dogleg")
   expect tab.is_visible("The slab is whole.")
   tab.reload()
   expect valley(tab) == "The Dogleg"
-    and scores(tab) == all_scores
+    and scores(tab)[..3] == all_scores
     and cuts_in_each(tab) == [1, 0, 2]
   expect tab.stored(:local, "progress.unread") == damaged
 }
@@ -150,12 +141,12 @@ test "damage that's done while the page is open costs no more, whether or not th
 test "two tabs that open a damaged save keep each other's moves, and both drop the notice" {
   here = open_with(sound.replace(`"opening":37`, `"opening":91`))
   there = open_game()
-  expect there.is_visible(notice)
+  expect has_notice(there)
   here.click("Heal")
-  expect not there.is_visible(notice) and there.count(css(".section")) == 2
+  expect not has_notice(there) and there.count(css(".section")) == 2
   go_to(there, "The Dogleg")
   there.click("Add a cut")
-  expect scores(here) == all_scores and cuts_in_each(here) == [1, 1, 1]
+  expect scores(here)[..3] == all_scores and cuts_in_each(here) == [1, 1, 1]
 }
 
 test "a damaged save stays until there's room to keep it aside, and play goes on meanwhile" {
@@ -168,5 +159,5 @@ test "a damaged save stays until there's room to keep it aside, and play goes on
   go_to(tab, "First Crack")
   tab.reload()
   expect tab.stored(:local, "progress.unread") == damaged
-  expect scores(tab) == all_scores and cuts_in_each(tab) == [1, 0, 1]
+  expect scores(tab)[..3] == all_scores and cuts_in_each(tab) == [1, 0, 1]
 }

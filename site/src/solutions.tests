@@ -2,12 +2,13 @@
 import random
 import test_tabs { BrowserTab, css, wait }
 import ./player {
-  advice, along, go_to, is_marked, make_cut, open_game, open_touch_screen, open_with, play_solution,
-  point_at, point_at_opening, score, scroll_just_to, start_drag, traces,
+  along, do_it, go_to, has_notice, ice, is_marked, make_cut, open_game, open_with, play_solution,
+  point_at, point_at_opening, praise, readings, score, scroll_just_to, selected, start_drag,
+  start_opening_drag, traces,
 }
 import ./rules/cut { Cut }
 import ./rules/levels { levels }
-import ./rules/progress { in_three, in_two }
+import ./rules/samples { nunataks_in_three, nunataks_in_two }
 
 with test_tabs
 
@@ -22,14 +23,6 @@ fn open_first_crack(opening: Int) -> BrowserTab {
   make_cut(tab, Cut { side: :left, position: 415, opening })
   tab
 }
-
-fn readings(tab: BrowserTab) -> List<Text> { tab.texts(css(".reading")) }
-
-fn praise(tab: BrowserTab) -> Text { tab.texts(css(".victory strong")).join("") }
-
-fn ice(tab: BrowserTab) -> Text? { tab.attribute(css(".ice-shadow"), "d") }
-
-fn selected(tab: BrowserTab) -> List<Text> { tab.texts(css("[role=tab][aria-selected=true]")) }
 
 test "the button comes with the first solution, and brings it back as one step for Undo" {
   tab = open_game()
@@ -63,7 +56,7 @@ test "the later of two solutions outlasts Start over, another valley and a reloa
   expect tab.attribute(css(".tile[aria-label='First Crack'] .ice"), "d") == whole
   tab.click("Close")
   tab.press("b")
-  expect readings(tab) == ["33°", "41.5 m", "square"] and selected(tab) == ["Cut 1"]
+  expect readings(tab) == ["33°", "41.5 m", "square"] and selected(tab) == "Cut 1"
   tab.click("Undo")
   expect tab.is_visible("The slab is whole.")
 }
@@ -71,22 +64,22 @@ test "the later of two solutions outlasts Start over, another valley and a reloa
 test "a solution with more cuts doesn't replace one with fewer, even by Undo" {
   tab = open_game()
   go_to(tab, "Nunataks")
-  play_solution(tab, in_two)
+  play_solution(tab, nunataks_in_two)
   two = ice(tab)
   expect praise(tab) == "Solved under par, in 2 cuts"
   tab.click("Start over")
-  play_solution(tab, in_three)
+  play_solution(tab, nunataks_in_three)
   three = ice(tab)
-  expect praise(tab) == "Solved on par, in 3 cuts" and selected(tab) == ["Cut 3"]
+  expect praise(tab) == "Solved on par, in 3 cuts" and selected(tab) == "Cut 3"
   tab.click(back)
-  expect ice(tab) == two and selected(tab) == ["Cut 1"]
+  expect ice(tab) == two and selected(tab) == "Cut 1"
   tab.click("Undo")
   expect ice(tab) == three
   tab.click(back)
   expect ice(tab) == two
   tab.click("Cut 2")
   tab.press("b")
-  expect selected(tab) == ["Cut 2"]
+  expect selected(tab) == "Cut 2"
 }
 
 test "Undo and Redo are moves, so a solution that they bring back is the later one" {
@@ -100,21 +93,15 @@ test "Undo and Redo are moves, so a solution that they bring back is the later o
   expect tab.value("Opening") == if redoes { "33" } else { "29" }
 }
 
-fn drag_opening(tab: BrowserTab, from: F64, to: F64) {
-  point_at_opening(tab, from)
-  tab.pointer_down()
-  point_at_opening(tab, to)
-}
-
 test "a drag that's called off, or only passes through a solution, isn't remembered" {
   tab = open_first_crack(10)
-  drag_opening(tab, 10.0, 29.0)
+  start_opening_drag(tab, 10.0, 29.0)
   expect tab.value("Opening") == "29"
   tab.press("b")
   tab.press("escape")
   tab.pointer_up()
   expect tab.value("Opening") == "10" and not tab.is_visible(back)
-  drag_opening(tab, 10.0, 29.0)
+  start_opening_drag(tab, 10.0, 29.0)
   point_at_opening(tab, 60.0)
   tab.pointer_up()
   expect tab.value("Opening") == "60" and not tab.is_visible(back)
@@ -124,7 +111,7 @@ test "B finishes a drag first, and so brings back its ice if that solves the val
   (dragged, brought_back, undone) = each((60, "29", "60"), (33, "33", "10"))
   tab = open_first_crack(29)
   tab.type("Opening", "10")
-  drag_opening(tab, 10.0, F64(dragged))
+  start_opening_drag(tab, 10.0, F64(dragged))
   tab.press("b")
   tab.pointer_up()
   expect tab.value("Opening") == brought_back and praise(tab) == "Solved on par, in 1 cut"
@@ -149,7 +136,7 @@ test "B ends a swing on the map, and Undo still has the keyboard once the button
 
 // Solves a valley and starts over, and scrolls just far enough to see Back to solved.
 fn open_started_over(number: Int, width: Int, height: Int) -> BrowserTab {
-  tab = open_touch_screen(width: width, height: height)
+  tab = open_game(width: width, height: height, has_touch: true)
   go_to(tab, levels[number - 1].name)
   play_solution(tab, levels[number - 1].solution)
   tab.click("Start over")
@@ -226,7 +213,7 @@ test "whatever takes the button's place, a second press there within half a seco
 test "a quick press anywhere else works, and two on Undo take back two moves" {
   set_time_limit(120s)
   is_touch = each(false, true)
-  tab = open_touch_screen()
+  tab = open_game(has_touch: true)
   make_cut(tab, Cut { side: :left, position: 415, opening: 29 })
   for opening in ["10", "5"] { tab.type("Opening", opening) }
   press_spot(tab, middle_of(tab, back), is_touch)
@@ -277,7 +264,11 @@ test "a guided solution comes back with its mark, so it earns no score by way of
     open_first_crack(10)
   }
 
-  if not is_older { follow_guide(tab) }
+  if not is_older {
+    tab.press("g")
+    do_it(tab)
+  }
+
   tab.click("Start over")
   tab.reload()
   tab.click(back)
@@ -286,18 +277,13 @@ test "a guided solution comes back with its mark, so it earns no score by way of
   expect score(tab, 1) == "Solved with the guide"
 }
 
-fn follow_guide(tab: BrowserTab) {
-  tab.press("g")
-  _ = advice(tab)
-  tab.click("Do it")
-}
-
 test "the player's own solution comes back unmarked, and Undo gives the guided ice its mark" {
   tab = open_game()
   go_to(tab, "Nunataks")
-  play_solution(tab, in_two)
+  play_solution(tab, nunataks_in_two)
   tab.click("Start over")
-  follow_guide(tab)
+  tab.press("g")
+  do_it(tab)
   expect is_marked(tab)
   tab.click(back)
   expect not is_marked(tab) and praise(tab) == "Solved under par, in 2 cuts"
@@ -307,7 +293,7 @@ test "the player's own solution comes back unmarked, and Undo gives the guided i
 
 test "a remembered solution that's wrong counts as none, and one that can't be read gets the notice" {
   sound = `{"is_marked":false,"solution":[{"side":"left","position":415,"slant":0,"opening":29}]}`
-  (bad, has_notice) = each(
+  (bad, is_unreadable) = each(
     (sound.replace("29", "60"), false),
     (sound.replace("415", "15"), false),
     (sound.replace("29", "91"), true),
@@ -322,8 +308,7 @@ test "a remembered solution that's wrong counts as none, and one that can't be r
   tab.store(:local, "progress", save.replace(sound, bad), is_heard: false)
   tab.reload()
   tab.press("b")
-  expect not tab.is_visible(back)
-    and tab.is_visible("Some saved progress couldn't be read.") == has_notice
+  expect not tab.is_visible(back) and has_notice(tab) == is_unreadable
   expect tab.value("Opening") == "10" and score(tab, 1) == "1 cut, par 1"
   tab.type("Opening", "33")
   tab.click("Start over")

@@ -1,13 +1,13 @@
-import test_tabs { BrowserTab, css, open_blank_tab }
+import test_tabs { BrowserTab, css }
 import ../player {
   coaching, cut_first_valley, drag, go_to, make_cut, open_game, placement, play_solution, point_at,
-  start_drag,
+  readings, start_drag,
 }
 import ../rules/cut { Cut }
 import ../rules/geometry { point }
 import ../rules/glacier { Glacier }
 import ../rules/levels { levels }
-import ../rules/progress { in_two }
+import ../rules/samples { nunataks_in_two }
 
 with test_tabs
 
@@ -71,16 +71,8 @@ test "Escape puts the ice back, and the rest of that drag does nothing" {
   expect placement(tab, 1) == shut
 }
 
-fn open_phone() -> BrowserTab {
-  tab = open_blank_tab()
-  tab.resize(400, 800)
-  tab.add_touch_screen()
-  tab.visit("/")
-  tab
-}
-
 test "a second finger is ignored, and an interrupted stroke makes no cut" {
-  tab = open_phone()
+  tab = open_game(width: 400, height: 800, has_touch: true)
   tab.finger_down(css(".board"), 640.0, 530.0)
   tab.finger_move(css(".board"), 540.0, 530.0)
   tab.finger_down(css(".board"), 640.0, 800.0, finger: 2)
@@ -92,7 +84,7 @@ test "a second finger is ignored, and an interrupted stroke makes no cut" {
 }
 
 test "on a phone the map is turned, and a finger cuts across it" {
-  tab = open_phone()
+  tab = open_game(width: 400, height: 800, has_touch: true)
 
   // The slab now runs down the screen, and its left side is on the right.
   tab.finger_down(css(".board"), 640.0, 530.0)
@@ -117,9 +109,9 @@ test "taking hold of a section selects the cut that it swings on" {
   go_to(tab, "The Horseshoe")
   drag(tab, (400.0, 150.0), (400.0, 230.0))
   drag(tab, (800.0, 290.0), (800.0, 230.0))
-  expect tab.texts(css(".reading"))[1] == "67.0 m"
+  expect readings(tab)[1] == "67.0 m"
   drag(tab, (600.0, 220.0), (600.0, 220.0))
-  expect tab.texts(css(".reading"))[1] == "27.0 m"
+  expect readings(tab)[1] == "27.0 m"
   tab.click("Cut 2")
   expect tab.attribute(css(".handle:has(.diamond)"), "transform")
     == "translate(800.00 276.00) rotate(0)"
@@ -138,18 +130,18 @@ test "ice that curls round stops against itself, and the coach says so" {
 test "a fork's openings follow the swing from its start, and are as they were if it ends there" {
   tab = open_game()
   go_to(tab, "Nunataks")
-  play_solution(tab, in_two)
+  play_solution(tab, nunataks_in_two)
   tab.reload()
-  ice = Glacier(levels[7].slab, in_two)
-  pivot = ice.pose_above(1).place(in_two[1].tip())
-  arm = ice.pose_above(2).place(point(850.0, 40.0)) - pivot
+  glacier = Glacier(levels[7].slab, nunataks_in_two)
+  pivot = glacier.pose_above(1).place(nunataks_in_two[1].tip())
+  arm = glacier.pose_above(2).place(point(850.0, 40.0)) - pivot
   swings = [(0.0, 19, 28), (6.0, 25, 28), (1.0, 20, 28), (-2.0, 19, 26), (0.0, 19, 28)]
   for step, (degrees, first, second) in swings {
     angle = arm.y.atan2(arm.x) + degrees.to_radians()
     at = pivot + point(angle.cos(), angle.sin()) * arm.length()
     point_at(tab, at.x, at.y)
     if step == 0 { tab.pointer_down() }
-    expect tab.texts(css(".reading"))[..2] == ["{first}°", "{second}°"]
+    expect readings(tab)[..2] == ["{first}°", "{second}°"]
   }
 
   tab.pointer_up()

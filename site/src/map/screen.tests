@@ -1,15 +1,8 @@
 // The map, in windows of many shapes. All of this is measured on the screen, in pixels.
-import test_tabs { BoundingBox, BrowserTab, css, open_blank_tab }
-import ../player { coaching, placement }
+import test_tabs { BoundingBox, BrowserTab, css }
+import ../player { coaching, open_game, placement, readings }
 
 with test_tabs
-
-fn open_window(width: Int, height: Int) -> BrowserTab {
-  tab = open_blank_tab()
-  tab.resize(width, height)
-  tab.visit("/")
-  tab
-}
 
 // The first section holds a picture of the whole slab, as it lies straight.
 fn slab(tab: BrowserTab) -> BoundingBox { tab.bounding_box(css(".frozen rect:first-child")) }
@@ -52,11 +45,11 @@ test "in a nearly square window the slab is wide enough, the mountains fill the 
   set_time_limit(120s)
   (width, height, least) =
     each((560, 540, 32.0), (683, 650, 40.0), (683, 684, 40.0), (960, 940, 40.0))
-  tab = open_window(width, height)
+  tab = open_game(width: width, height: height)
   expect pixels_across(tab) >= least
   expect mountains_fill_frame(tab)
   drag_on_slab(tab, (41.5, -3.0), (41.5, 5.0))
-  expect tab.texts(css(".reading")) == ["0°", "41.5 m", "square"]
+  expect readings(tab) == ["0°", "41.5 m", "square"]
 
   // From the hinge, these points are 7.6 degrees above the slab's line and 21.4 below it.
   drag_on_slab(tab, (71.5, 4.0), (71.5, 19.75))
@@ -64,7 +57,7 @@ test "in a nearly square window the slab is wide enough, the mountains fill the 
 }
 
 test "a wide window has the panel beside the map, and on a phone the ice flows down the screen" {
-  tab = open_window(1244, 800)
+  tab = open_game(width: 1244, height: 800)
   expect pixels_across(tab) >= 60.0
   expect tab.bounding_box(css("aside")).x == tab.bounding_box(css(".stage")).width
   tab.resize(390, 664)
@@ -87,7 +80,7 @@ fn least_across(width: F64, height: F64) -> F64 {
 test "a window of any shape shows the whole map, big enough and framed, and cuts where it's told" {
   set_time_limit(120s)
   width = each(560, 683, 925, 943, 944, 2300, 320, 470)
-  tab = open_window(width, 800)
+  tab = open_game(width: width, height: 800)
   for height in [188, 320, 540, 650, 783, 925, 944, 1400] {
     tab.resize(width, height)
 

@@ -1,13 +1,11 @@
 import test_tabs { BrowserTab, css, wait }
 import ../player {
-  along, coaching, cut_first_valley, go_to, make_cut, open_game, open_touch_screen, placement,
-  point_at, point_at_opening, start_drag,
+  along, coaching, cut_first_valley, go_to, make_cut, open_game, placement, point_at,
+  point_at_opening, readings, score, start_drag, start_opening_drag,
 }
 import ../rules/cut { Cut }
 
 with test_tabs
-
-fn readings(tab: BrowserTab) -> List<Text> { tab.texts(css(".reading")) }
 
 test "a cut can be made and shaped without a pointer" {
   tab = open_game()
@@ -94,7 +92,7 @@ test "a slider's drag is saved even if it ends against a stop" {
 }
 
 test "a slider's drag isn't saved if the touch is interrupted" {
-  tab = open_touch_screen()
+  tab = open_game(has_touch: true)
   tab.click("Add a cut")
   tab.finger_down("Opening", 8.0, 12.0)
   for x in [40.0, 80.0, 200.0] { tab.finger_move("Opening", x, 12.0) }
@@ -106,7 +104,7 @@ test "a slider's drag isn't saved if the touch is interrupted" {
 }
 
 fn open_solved_on_phone() -> BrowserTab {
-  tab = open_touch_screen(width: 390, height: 750)
+  tab = open_game(width: 390, height: 750, has_touch: true)
   make_cut(tab, Cut { side: :left, position: 415, opening: 29 })
   tab.reload()
   tab
@@ -157,7 +155,7 @@ test "however a slider's drag goes and ends, the ice that it leaves is saved" {
   set_time_limit(120s)
   (ending, goes_back) = (each(Ending.mouse_up, :finger_up, :interrupted), each(false, true))
   is_finished_by_key = each(false, true)
-  tab = open_touch_screen()
+  tab = open_game(has_touch: true)
   tab.click("Add a cut")
   if ending == :mouse_up {
     tab.point_at("Opening", 2.0, 12.0)
@@ -203,17 +201,13 @@ fn open_by_ten_degrees() -> BrowserTab {
 
 test "Escape calls off a slider's drag, even one that had solved the valley" {
   tab = open_by_ten_degrees()
-  point_at_opening(tab, 10.0)
-  tab.pointer_down()
-  point_at_opening(tab, 29.0)
+  start_opening_drag(tab, 10.0, 29.0)
   expect readings(tab)[0] == "29°"
   tab.press("escape")
   point_at_opening(tab, 60.0)
   tab.pointer_up()
   expect readings(tab)[0] == "10°" and tab.value("Opening") == "10"
-  tab.click("Valleys")
-  expect tab.texts(css(".score"))[0] == "Par 1"
-  tab.click("Close")
+  expect score(tab, 1) == "Par 1"
   tab.click("Undo")
   expect readings(tab)[0] == "0°"
   tab.click("Redo")
@@ -234,7 +228,7 @@ type Lapse = mouse_far_away | finger_still | interrupted | other_move | healed
 test "however a called-off drag ends, it changes nothing, and the arrow keys then work" {
   set_time_limit(120s)
   lapse = Lapse.all[each(0..Lapse.all.size)]
-  tab = open_touch_screen()
+  tab = open_game(has_touch: true)
   make_cut(tab, Cut { side: :left, position: 415, opening: 10 })
   if lapse is :finger_still | :interrupted {
     tab.finger_down("Opening", 80.0, 12.0)

@@ -1,5 +1,5 @@
 import test_tabs { BrowserTab, css, wait }
-import ../player { coaching, cut_first_valley, drag, go_to, make_cut, open_game, play_solution }
+import ../player { cut_first_valley, drag, go_to, make_cut, open_game, play_solution, readings }
 import ../rules/cut { Cut }
 import ../rules/levels { levels }
 
@@ -49,7 +49,7 @@ test "a fork counts as a cut and a fork, and the wider of its steps is shown" {
   play_solution(tab, levels[4].solution)
   expect tab.texts(css(".tally")) == ["1 of 1 cut", "1 of 1 fork"] and tab.count(css(".used")) == 2
   expect goals(tab)[3] == "The hiker's widest step is 0.97 m"
-  expect tab.texts(css(".reading")) == ["33°", "36°", "5.2 m", "47.6 m", "square"]
+  expect readings(tab) == ["33°", "36°", "5.2 m", "47.6 m", "square"]
 
   // At 50° and 60°, the gaps are 1.323 m and 1.565 m.
   tab.type("Opening", "50")

@@ -1,19 +1,16 @@
 import test_tabs { BrowserTab, css }
 import ../player {
-  advice, go_to, is_marked, make_cut, open_game, open_touch_screen, play_solution, point_at, score,
-  start_drag,
+  advice, do_it, go_to, ice, is_marked, make_cut, open_game, play_solution, point_at, praise,
+  readings, score, selected, start_drag,
 }
 import ../rules/cut { Cut, Fork }
+import ../rules/samples { left, right }
 
 with test_tabs
 
-fn left(position: Int, opening: Int) -> Cut { Cut { side: :left, position, opening } }
-
-fn right(position: Int, opening: Int) -> Cut { Cut { side: :right, position, opening } }
-
-fn open_guide(valley: Str, cuts: [Cut]) -> BrowserTab {
+fn open_guide(name: Str, cuts: [Cut]) -> BrowserTab {
   tab = open_game()
-  go_to(tab, valley)
+  go_to(tab, name)
   play_solution(tab, cuts)
   tab.click("Guide")
   tab
@@ -22,8 +19,6 @@ fn open_guide(valley: Str, cuts: [Cut]) -> BrowserTab {
 fn outline(tab: BrowserTab) -> Text? {
   if tab.count(css(".advised")) == 0 { none } else { tab.attribute(css(".advised .halo"), "d") }
 }
-
-fn ice(tab: BrowserTab) -> Text? { tab.attribute(css(".ice-shadow"), "d") }
 
 const to_26 = "Raise cut 1's Opening to 26°, 16 notches away."
 
@@ -48,7 +43,7 @@ test "the outline is where that many presses of an arrow key put the ice, which 
   for _ in 0..16 { tab.press_in("Opening", "right") }
   expect advised == ice(tab)
   expect advice(tab) == "The valley is solved." and outline(tab) is none
-  expect tab.texts(css(".victory strong")) == ["Solved on par, in 1 cut"]
+  expect praise(tab) == "Solved on par, in 1 cut"
 }
 
 test "asking changes nothing in the ice, Undo, Redo, the hints or the save" {
@@ -126,17 +121,6 @@ test "a slanted cut is given with its notches, since its reading doesn't tell th
   expect advice(open_guide("The Teeth", []))
     == "Add a cut from the left: Opening 29°, Position 43.9 m, Slant 44° (76 notches up from square)."
 }
-
-fn do_it(tab: BrowserTab) {
-  _ = advice(tab)
-  tab.click("Do it")
-}
-
-fn praise(tab: BrowserTab) -> Text { tab.texts(css(".victory strong")).join("") }
-
-fn readings(tab: BrowserTab) -> List<Text> { tab.texts(css(".reading")) }
-
-fn selected(tab: BrowserTab) -> Text { tab.texts(css("[role=tab][aria-selected=true]")).join("") }
 
 test "Do it solves the valley with no score, and after Undo the same move by hand earns one" {
   tab = open_guide("First Crack", [left(415, 10)])
@@ -263,7 +247,7 @@ type Ending = lifted | interrupted | healed | healed_elsewhere
 
 test "however a slider's drag ends, Do it can then be pressed" {
   set_time_limit(120s)
-  tab = open_touch_screen()
+  tab = open_game(has_touch: true)
   make_cut(tab, left(415, 10))
   tab.press("g")
   tab.finger_down("Opening", 20.0, 12.0)

@@ -3,6 +3,7 @@ import ./cut { Cut, Fork }
 import ./drawn { drawn_cut, drawn_level, near_solution }
 import ./glacier { Allowance, Slab }
 import ./levels { level_at }
+import ./samples { left, right }
 
 const dogleg = 2
 const meltwater = 6
@@ -13,10 +14,6 @@ fn advice_on(number: Int, cuts: [Cut]) -> (Move, List<Cut>)? {
   advice = try advise(level, Glacier(level.slab, cuts))
   (advice.move, advice.after.cuts)
 }
-
-fn left(position: Int, opening: Int) -> Cut { Cut { side: :left, position, opening } }
-
-fn right(position: Int, opening: Int) -> Cut { Cut { side: :right, position, opening } }
 
 test "there's no advice on ice that solves the valley, even if it isn't the hinted ice" {
   expect advice_on(1, [left(415, 29)]) is none and advice_on(1, [left(415, 26)]) is none

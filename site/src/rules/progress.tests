@@ -1,25 +1,8 @@
 // Which solution a valley remembers.
-import ./cut { Fork }
 import ./levels { levels }
+import ./samples { nunataks_in_three, nunataks_in_two }
 
 const nunataks = levels[7]
-
-pub const in_two: List<Cut> = [
-  Cut { side: :right, position: 216, slant: 11, opening: 24 },
-  Cut {
-    side: :left,
-    position: 488,
-    slant: 16,
-    opening: 19,
-    fork: Fork { spread: 19, opening: 28 },
-  },
-]
-
-pub const in_three: List<Cut> = [
-  Cut { side: :right, position: 236, opening: 28 },
-  Cut { side: :left, position: 510, opening: 32, fork: Fork { spread: 40, opening: 29 } },
-  Cut { side: :right, position: 793, opening: 31 },
-]
 
 // Ice that could be left in Nunataks, or be put in the save by hand.
 table Sketch  | solves: Bool {
@@ -34,11 +17,11 @@ table Sketch  | solves: Bool {
 fn Sketch.cuts(self) -> List<Cut> {
   match self {
     :whole => []
-    :one => in_two[..1]
-    :two => in_two
-    :three => in_three
-    :other_three => in_three[..2] + [Cut { ..in_three[2], position: 794 }]
-    :crossed => in_two.reversed()
+    :one => nunataks_in_two[..1]
+    :two => nunataks_in_two
+    :three => nunataks_in_three
+    :other_three => nunataks_in_three[..2] + [Cut { ..nunataks_in_three[2], position: 794 }]
+    :crossed => nunataks_in_two.reversed()
   }
 }
 
