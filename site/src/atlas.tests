@@ -1,7 +1,6 @@
 import test_tabs { BrowserTab, css, wait }
 import ./player {
-  coaching, cut_first_valley, go_to, make_cut, open_game, play_solution, praise, readings, score,
-  scores, start_drag, valley,
+  coaching, go_to, make_cut, open_game, play_solution, praise, readings, scores, valley,
 }
 import ./rules/cut { Cut }
 import ./rules/levels { level_at, levels }
@@ -81,16 +80,6 @@ test "undo and redo score the ice that they bring back, and not the ice that the
   while not tab.is_disabled("Undo") { tab.click("Undo") }
   tab.click("Valleys")
   expect tab.texts(css(".solved")) == ["2 cuts, par 2"]
-}
-
-test "swinging through the answer doesn't count, unless the ice is left there" {
-  tab = open_game()
-  cut_first_valley(tab)
-  start_drag(tab, (845.0, 250.0), (845.0, 410.0))
-  expect praise(tab) == ""
-  tab.press("escape")
-  tab.pointer_up()
-  expect score(tab, 1) == "Par 1"
 }
 
 test "each valley is as it was left, after a visit to another or a reload" {

@@ -19,6 +19,13 @@ pub fn open_with(save: Str) -> BrowserTab {
   tab
 }
 
+// The first valley, with a cut from the left at 41.5 m. An opening of 29 solves it, and 10 doesn't.
+pub fn open_first_crack(opening: Int) -> BrowserTab {
+  tab = open_game()
+  make_cut(tab, Cut { side: :left, position: 415, opening })
+  tab
+}
+
 pub fn go_to(tab: BrowserTab, name: Str) {
   tab.click("Valleys")
   tab.click(name)

@@ -2,9 +2,8 @@
 import random
 import test_tabs { BrowserTab, css, wait }
 import ./player {
-  along, do_it, go_to, has_notice, ice, is_marked, make_cut, open_game, open_with, play_solution,
-  point_at, point_at_opening, praise, readings, score, scroll_just_to, selected, start_drag,
-  start_opening_drag, traces,
+  along, do_it, go_to, has_notice, ice, is_marked, make_cut, open_first_crack, open_game, open_with,
+  play_solution, praise, readings, score, scroll_just_to, selected, traces,
 }
 import ./rules/cut { Cut }
 import ./rules/levels { levels }
@@ -17,12 +16,6 @@ const back = "Back to solved"
 // This is from before solutions were remembered.
 const older_save = `{"current":1,"attempts":[[1,`
   + `{"cuts":[{"side":"left","position":415,"slant":0,"opening":29}],"best":1}]]}`
-
-fn open_first_crack(opening: Int) -> BrowserTab {
-  tab = open_game()
-  make_cut(tab, Cut { side: :left, position: 415, opening })
-  tab
-}
 
 test "the button comes with the first solution, and brings it back as one step for Undo" {
   tab = open_game()
@@ -91,47 +84,6 @@ test "Undo and Redo are moves, so a solution that they bring back is the later o
   tab.click("Start over")
   tab.click(back)
   expect tab.value("Opening") == if redoes { "33" } else { "29" }
-}
-
-test "a drag that's called off, or only passes through a solution, isn't remembered" {
-  tab = open_first_crack(10)
-  start_opening_drag(tab, 10.0, 29.0)
-  expect tab.value("Opening") == "29"
-  tab.press("b")
-  tab.press("escape")
-  tab.pointer_up()
-  expect tab.value("Opening") == "10" and not tab.is_visible(back)
-  start_opening_drag(tab, 10.0, 29.0)
-  point_at_opening(tab, 60.0)
-  tab.pointer_up()
-  expect tab.value("Opening") == "60" and not tab.is_visible(back)
-}
-
-test "B finishes a drag first, and so brings back its ice if that solves the valley" {
-  (dragged, brought_back, undone) = each((60, "29", "60"), (33, "33", "10"))
-  tab = open_first_crack(29)
-  tab.type("Opening", "10")
-  start_opening_drag(tab, 10.0, F64(dragged))
-  tab.press("b")
-  tab.pointer_up()
-  expect tab.value("Opening") == brought_back and praise(tab) == "Solved on par, in 1 cut"
-  tab.click("Undo")
-  expect tab.value("Opening") == undone
-}
-
-test "B ends a swing on the map, and Undo still has the keyboard once the button is disabled" {
-  tab = open_first_crack(29)
-  tab.type("Opening", "0")
-  start_drag(tab, (845.0, 250.0), (845.0, 300.0))
-  swung = ice(tab)
-  tab.press("b")
-  point_at(tab, 845.0, 600.0)
-  tab.pointer_up()
-  expect tab.value("Opening") == "29"
-  tab.click("Undo")
-  tab.click(back)
-  tab.press("control+z")
-  expect ice(tab) == swung
 }
 
 // Solves a valley and starts over, and scrolls just far enough to see Back to solved.

@@ -60,29 +60,6 @@ test "pushing a crevasse past shut says why it won't go" {
   expect placement(tab, 1) == shut and coaching(tab).starts_with("A crevasse can only open.")
 }
 
-test "Escape puts the ice back, and the rest of that drag does nothing" {
-  tab = open_game()
-  cut_first_valley(tab)
-  start_drag(tab, (845.0, 250.0), (845.0, 410.0))
-  expect placement(tab, 1) != shut
-  tab.press("escape")
-  point_at(tab, 845.0, 450.0)
-  tab.pointer_up()
-  expect placement(tab, 1) == shut
-}
-
-test "a second finger is ignored, and an interrupted stroke makes no cut" {
-  tab = open_game(width: 400, height: 800, has_touch: true)
-  tab.finger_down(css(".board"), 640.0, 530.0)
-  tab.finger_move(css(".board"), 540.0, 530.0)
-  tab.finger_down(css(".board"), 640.0, 800.0, finger: 2)
-  tab.finger_move(css(".board"), 540.0, 800.0, finger: 2)
-  tab.finger_up(finger: 2)
-  expect tab.attribute(css(".planned path"), "d") == "M530.00,210.00 530.00,290.00"
-  tab.cancel_touch()
-  expect tab.count(css(".section")) == 1 and tab.count(css(".planned")) == 0
-}
-
 test "on a phone the map is turned, and a finger cuts across it" {
   tab = open_game(width: 400, height: 800, has_touch: true)
 

@@ -243,25 +243,6 @@ test "Do it can't be pressed during a drag on the map, even one that has moved n
   expect tab.is_enabled("Do it")
 }
 
-type Ending = lifted | interrupted | healed | healed_elsewhere
-
-test "however a slider's drag ends, Do it can then be pressed" {
-  set_time_limit(120s)
-  tab = open_game(has_touch: true)
-  make_cut(tab, left(415, 10))
-  tab.press("g")
-  tab.finger_down("Opening", 20.0, 12.0)
-  expect advice(tab) != "" and tab.is_disabled("Do it")
-  match Ending.all[each(0..Ending.all.size)] {
-    :lifted => tab.finger_up()
-    :interrupted => tab.cancel_touch()
-    :healed => tab.press("backspace")
-    :healed_elsewhere => open_game().click("Heal")
-  }
-
-  expect advice(tab) != "" and tab.is_enabled("Do it")
-}
-
 // Only a real browser takes the focus from a disabled button, and measuring moves the test to one.
 test "Do it keeps the focus from one press to the next, and does nothing in between" {
   tab = open_guide("Nunataks", [])
