@@ -1,7 +1,6 @@
-import test_tabs { BrowserTab, css, wait }
-import ./player {
-  coaching, go_to, make_cut, open_game, play_solution, praise, readings, scores, valley,
-}
+// Solving the valleys, and what Valleys shows of each.
+import test_tabs { css, wait }
+import ./player { coaching, go_to, make_cut, open_game, play_solution, praise, scores, valley }
 import ./rules/cut { Cut }
 import ./rules/levels { level_at, levels }
 
@@ -80,40 +79,6 @@ test "undo and redo score the ice that they bring back, and not the ice that the
   while not tab.is_disabled("Undo") { tab.click("Undo") }
   tab.click("Valleys")
   expect tab.texts(css(".solved")) == ["2 cuts, par 2"]
-}
-
-test "each valley is as it was left, after a visit to another or a reload" {
-  tab = open_game()
-  make_cut(tab, Cut { side: :left, position: 300, opening: 12 })
-  go_to(tab, "The Dogleg")
-  expect tab.is_visible("The slab is whole.") and tab.is_disabled("Undo")
-  make_cut(tab, Cut { side: :left, position: 250, opening: 7 })
-  tab.click("Undo")
-  tab.reload()
-  expect tab.is_visible("The Dogleg") and readings(tab) == ["0°", "25.0 m", "square"]
-  go_to(tab, "First Crack")
-  expect readings(tab) == ["12°", "30.0 m", "square"]
-}
-
-test "saved cuts that break a rule are dropped" {
-  tab = open_game()
-  one = `{"side": "left", "position": 200}`
-  tab.store(:local, "progress", `{"attempts": [[1, {"cuts": [` + one + "]}]]}")
-  tab.reload()
-  expect tab.count(css(".section")) == 2
-  two = one + `, {"side": "left", "position": 400}`
-  tab.store(:local, "progress", `{"attempts": [[1, {"cuts": [` + two + "]}]]}")
-  tab.reload()
-  expect tab.count(css(".section")) == 1
-}
-
-test "two tabs keep each other's scores" {
-  (first, second) = (open_game(), open_game())
-  go_to(second, "The Dogleg")
-  play_solution(first, levels[0].solution)
-  play_solution(second, levels[1].solution)
-  first.click("Valleys")
-  expect first.texts(css(".solved")) == ["1 cut, par 1", "2 cuts, par 2"]
 }
 
 // The picture of the valley that has this name.

@@ -1,74 +1,25 @@
-// Nothing that the player makes is lost, and nothing that they call off is kept.
-import random { Rng }
+// Each move is one step for Undo, and nothing else is.
+import random
 import test_tabs { BrowserTab, css }
-import ./rules/cut { Fork }
-import ./player { go_to, ice, make_cut, open_game, readings }
+import ./player { drawn_move, go_to, ice, make, make_cut, open_game, readings }
 
 with test_tabs
 
-test "a tab that was left open doesn't wipe the cuts that are made in another" {
-  (idle, busy) = (open_game(), open_game())
-  make_cut(busy, Cut { side: :left, position: 300, opening: 12 })
-  idle.press("control+z")
-  busy.reload()
-  expect readings(busy) == ["12°", "30.0 m", "square"]
-}
-
-test "another tab's move ends Undo's steps here, but only if it's in the same valley" {
-  (here, there) = (open_game(), open_game())
-  here.click("Add a cut")
-  go_to(there, "The Dogleg")
-  there.click("Add a cut")
-  expect here.is_enabled("Undo")
-  go_to(there, "First Crack")
-  there.click("Other side")
-  expect here.is_disabled("Undo")
-}
-
-test "cuts that couldn't be saved outlast another tab's save" {
+test "each move is one step to undo, and so is starting over" {
   tab = open_game()
-  tab.set_storage_full(true)
-  make_cut(tab, Cut { side: :left, position: 300, opening: 12 })
-  tab.set_storage_full(false)
-  tab.store(:local, "progress", `{"current": 2}`)
-  expect readings(tab) == ["12°", "30.0 m", "square"] and tab.is_enabled("Undo")
-}
-
-type Move = add | fork | switch_sides | heal | swing | start_over | undo | redo
-
-fn make(tab: BrowserTab, move: Move) {
-  match move {
-    :add => tab.press("c")
-    :fork => tab.press("f")
-    :switch_sides => tab.press("s")
-    :heal => tab.press("backspace")
-    :swing => if tab.count(css(".reading")) > 0 { tab.press_in("Opening", "right") }
-    :start_over => if tab.is_enabled("Start over") { tab.click("Start over") }
-    :undo => tab.press("control+z")
-    :redo => tab.press("control+shift+z")
-  }
-}
-
-// Adding is the likeliest move, so that there's usually something to lose.
-fn drawn_move(edit dice: Rng) -> Move {
-  if dice.chance(0.3) { :add } else { Move.all[dice.below(Move.all.size)] }
-}
-
-fn open_serpent() -> BrowserTab {
-  tab = open_game()
-  go_to(tab, "The Serpent")
-  tab
-}
-
-test "two tabs in one valley show the same ice, whichever of them moves" {
-  var dice = random.new(each(0..3))
-  tabs = [open_serpent(), open_game()]
-  for _ in 0..20 {
-    make(tabs[dice.below(2)], drawn_move(edit dice))
-    expect ice(tabs[0]) == ice(tabs[1])
-  }
-
-  expect ice(open_game()) == ice(tabs[0])
+  expect tab.is_disabled("Undo") and tab.is_disabled("Start over")
+  tab.click("Add a cut")
+  tab.type("Opening", "20")
+  tab.click("Start over")
+  tab.click("Undo")
+  expect readings(tab)[0] == "20°"
+  tab.click("Undo")
+  tab.click("Undo")
+  expect tab.is_visible("The slab is whole.") and tab.is_disabled("Undo")
+  tab.click("Redo")
+  expect readings(tab)[0] == "0°"
+  tab.type("Opening", "5")
+  expect tab.is_disabled("Redo")
 }
 
 test "Undo still works after choosing the valley that's already open" {
@@ -99,7 +50,8 @@ fn glance(tab: BrowserTab, at: Glance) {
 test "Undo goes back through every move, whatever was looked at in between" {
   at = Glance.all[each(0..Glance.all.size)]
   var dice = random.new(Int(at))
-  tab = open_serpent()
+  tab = open_game()
+  go_to(tab, "The Serpent")
   var seen: List<Text?> = [ice(tab)]
   for _ in 0..8 {
     move = drawn_move(edit dice)

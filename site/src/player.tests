@@ -1,4 +1,5 @@
 // What page tests do to the game, and read from it.
+import random { Rng }
 import test_tabs { BrowserTab, css, open_blank_tab, wait }
 import ./rules/cut { Cut }
 
@@ -93,6 +94,27 @@ pub fn play_solution(tab: BrowserTab, cuts: [Cut]) {
 pub fn do_it(tab: BrowserTab) {
   _ = advice(tab)
   tab.click("Do it")
+}
+
+// The moves that tests draw at random.
+pub type Move = add | fork | switch_sides | heal | swing | start_over | undo | redo
+
+pub fn make(tab: BrowserTab, move: Move) {
+  match move {
+    :add => tab.press("c")
+    :fork => tab.press("f")
+    :switch_sides => tab.press("s")
+    :heal => tab.press("backspace")
+    :swing => if tab.count(css(".reading")) > 0 { tab.press_in("Opening", "right") }
+    :start_over => if tab.is_enabled("Start over") { tab.click("Start over") }
+    :undo => tab.press("control+z")
+    :redo => tab.press("control+shift+z")
+  }
+}
+
+// Adding is the likeliest move, so that there's usually something to lose.
+pub fn drawn_move(edit dice: Rng) -> Move {
+  if dice.chance(0.3) { :add } else { Move.all[dice.below(Move.all.size)] }
 }
 
 // The outline of the ice, as it's drawn.

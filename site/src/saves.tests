@@ -1,9 +1,11 @@
-// A damaged save is read in part.
+// Progress outlasts a reload, and a damaged save is read in part.
 import json
 import test_tabs { BrowserTab, css }
 import ./player {
-  coaching, go_to, has_notice, open_game, open_with, play_solution, score, scores, valley,
+  coaching, go_to, has_notice, make_cut, open_game, open_with, play_solution, readings, score,
+  scores, valley,
 }
+import ./rules/cut { Cut }
 import ./rules/levels { level_at, levels }
 
 with test_tabs
@@ -36,6 +38,31 @@ fn cuts_in_each(tab: BrowserTab) -> List<Int> {
     go_to(tab, level.name)
     tab.count(css(".section")) - 1
   })
+}
+
+test "each valley is as it was left, after a visit to another or a reload" {
+  tab = open_game()
+  make_cut(tab, Cut { side: :left, position: 300, opening: 12 })
+  go_to(tab, "The Dogleg")
+  expect tab.is_visible("The slab is whole.") and tab.is_disabled("Undo")
+  make_cut(tab, Cut { side: :left, position: 250, opening: 7 })
+  tab.click("Undo")
+  tab.reload()
+  expect tab.is_visible("The Dogleg") and readings(tab) == ["0°", "25.0 m", "square"]
+  go_to(tab, "First Crack")
+  expect readings(tab) == ["12°", "30.0 m", "square"]
+}
+
+test "saved cuts that break a rule are dropped" {
+  tab = open_game()
+  one = `{"side": "left", "position": 200}`
+  tab.store(:local, "progress", `{"attempts": [[1, {"cuts": [` + one + "]}]]}")
+  tab.reload()
+  expect tab.count(css(".section")) == 2
+  two = one + `, {"side": "left", "position": 400}`
+  tab.store(:local, "progress", `{"attempts": [[1, {"cuts": [` + two + "]}]]}")
+  tab.reload()
+  expect tab.count(css(".section")) == 1
 }
 
 test "a first visit gives no notice, and nor does the save that it makes" {

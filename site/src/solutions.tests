@@ -1,10 +1,7 @@
 // Each valley remembers a solution, and Back to solved brings it back.
 import random
 import test_tabs { BrowserTab, css, wait }
-import ./player {
-  along, do_it, go_to, has_notice, ice, is_marked, make_cut, open_first_crack, open_game, open_with,
-  play_solution, praise, readings, score, scroll_just_to, selected, traces,
-}
+import ./player { along, do_it, go_to, has_notice, ice, is_marked, make_cut, open_first_crack, open_game, open_with, play_solution, praise, readings, score, scroll_just_to, selected, traces }
 import ./rules/cut { Cut }
 import ./rules/levels { levels }
 import ./rules/samples { nunataks_in_three, nunataks_in_two }

@@ -47,23 +47,6 @@ test "a slider that's pushed too far comes back to where the cut stopped" {
   }
 }
 
-test "each move is one step to undo, and so is starting over" {
-  tab = open_game()
-  expect tab.is_disabled("Undo") and tab.is_disabled("Start over")
-  tab.click("Add a cut")
-  tab.type("Opening", "20")
-  tab.click("Start over")
-  tab.click("Undo")
-  expect readings(tab)[0] == "20°"
-  tab.click("Undo")
-  tab.click("Undo")
-  expect tab.is_visible("The slab is whole.") and tab.is_disabled("Undo")
-  tab.click("Redo")
-  expect readings(tab)[0] == "0°"
-  tab.type("Opening", "5")
-  expect tab.is_disabled("Redo")
-}
-
 test "a complaint gives way to the good news after a while" {
   tab = open_game()
   make_cut(tab, Cut { side: :left, position: 415, opening: 29 })
