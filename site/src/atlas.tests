@@ -1,6 +1,9 @@
 // Solving the valleys, and what Valleys shows of each.
 import test_tabs { css, wait }
-import ./player { coaching, go_to, make_cut, open_game, play_solution, praise, scores, valley }
+import ./player {
+  coaching, do_it, go_to, has_notice, make_cut, open_game, open_with, play_solution, praise, scores,
+  valley,
+}
 import ./rules/cut { Cut }
 import ./rules/levels { level_at, levels }
 
@@ -28,6 +31,16 @@ test "solving the last valley in the atlas brings another" {
   expect valley(tab) == level_at(13).name
   tab.click("Valleys")
   expect tab.count(css(".tile")) == 13
+}
+
+test "valley 9999 is the last, so it has no Next valley button" {
+  (number, name, has_next) = each((9999, "Raven Pass", false), (9998, "Granite Narrows", true))
+  tab = open_with(`{"current":` + "{number}" + `,"attempts":[]}`)
+  expect valley(tab) == name and not has_notice(tab)
+  tab.press("g")
+  while praise(tab) == "" { do_it(tab) }
+  expect praise(tab) == "Solved with the guide, in 3 cuts"
+  expect tab.is_visible("Next valley") == has_next
 }
 
 test "a spare cut is over par, and the best score stays when the ice is started over" {

@@ -2,8 +2,8 @@
 import json
 import test_tabs { BrowserTab, css }
 import ./player {
-  coaching, go_to, has_notice, make_cut, open_game, open_with, play_solution, readings, score,
-  scores, valley,
+  coaching, go_to, has_notice, is_marked, make_cut, open_game, open_with, play_solution, praise,
+  readings, score, scores, valley,
 }
 import ./rules/cut { Cut }
 import ./rules/levels { level_at, levels }
@@ -120,6 +120,48 @@ test "a valley whose cuts lack a bracket doesn't take the next one's score" {
       + `[2,{"cuts":[],"best":2}]]}`
   )
   expect scores(tab)[..2] == ["Par 1", "2 cuts, par 2"]
+}
+
+test "of two records with one number, the first with cuts that the valley allows is kept" {
+  (position, kept) = each(("15", "40.0 m"), ("300", "30.0 m"))
+  tab = open_with(
+    `{"current":1,"attempts":[[1,{"cuts":[{"side":"left","position":`
+      + position
+      + `,"slant":0,"opening":10}]}],`
+      + `[1,{"cuts":[{"side":"left","position":400,"slant":0,"opening":10}]}]]}`
+  )
+  expect has_notice(tab) and readings(tab)[1] == kept
+}
+
+test "a score that's a fraction or too big can't be read, and each damaged text is kept aside" {
+  fraction = `{"current":1,"attempts":[[1,`
+    + `{"cuts":[{"side":"left","position":415,"slant":0,"opening":10}],"best":1.5}]]}`
+  too_big = fraction.replace("1.5", "99999999999999999999")
+  tab = open_game()
+  for damaged in [fraction, too_big] {
+    tab.store(:local, "progress", damaged, is_heard: false)
+    tab.reload()
+    expect has_notice(tab) and readings(tab) == ["10°", "41.5 m", "square"]
+    expect score(tab, 1) == "Par 1"
+    tab.click("Other side")
+    expect not has_notice(tab)
+  }
+
+  expect tab.stored(:local, "progress.unread") == fraction
+  expect tab.stored(:local, "progress.unread.2") == too_big
+}
+
+test "slips in both the mark and the cuts cost neither the score nor the remembered solution" {
+  tab = open_with(
+    `{"current":1,"attempts":[[1,{"mark":"guided,`
+      + `"cuts":[{"side":"left","position":415,"slant":0,"opening":10},"best":1,"remembered":`
+      + `{"is_marked":false,"solution":[{"side":"left","position":415,"slant":0,"opening":29}]}}]]}`
+  )
+  expect has_notice(tab) and tab.is_visible("The slab is whole.")
+  expect score(tab, 1) == "1 cut, par 1"
+  tab.press("b")
+  expect readings(tab) == ["29°", "41.5 m", "square"]
+  expect praise(tab) == "Solved on par, in 1 cut" and not is_marked(tab)
 }
 
 test "a score that's impossible counts as none, with no notice, and the cuts are kept" {

@@ -1,7 +1,10 @@
 // Each valley remembers a solution, and Back to solved brings it back.
 import random
 import test_tabs { BrowserTab, css, wait }
-import ./player { along, do_it, go_to, has_notice, ice, is_marked, make_cut, open_first_crack, open_game, open_with, play_solution, praise, readings, score, scroll_just_to, selected, traces }
+import ./player {
+  along, do_it, go_to, has_notice, ice, is_marked, make_cut, open_first_crack, open_game, open_with,
+  play_solution, praise, readings, score, scroll_just_to, selected, traces,
+}
 import ./rules/cut { Cut }
 import ./rules/levels { levels }
 import ./rules/samples { nunataks_in_three, nunataks_in_two }
@@ -159,6 +162,18 @@ test "whatever takes the button's place, a second press there within half a seco
   }
 }
 
+test "a quick second press on Back to solved works if the ice has been moved in between" {
+  tab = open_first_crack(29)
+  tab.type("Opening", "10")
+  spot = middle_of(tab, back)
+  press_spot(tab, spot, false)
+  expect tab.value("Opening") == "29"
+  tab.press("control+z")
+  expect tab.value("Opening") == "10"
+  press_spot(tab, spot, false)
+  expect tab.value("Opening") == "29"
+}
+
 test "a quick press anywhere else works, and two on Undo take back two moves" {
   set_time_limit(120s)
   is_touch = each(false, true)
@@ -238,6 +253,18 @@ test "the player's own solution comes back unmarked, and Undo gives the guided i
   expect not is_marked(tab) and praise(tab) == "Solved under par, in 2 cuts"
   tab.click("Undo")
   expect is_marked(tab)
+}
+
+test "the guide's solution replaces the player's own with as many cuts, and her score stays" {
+  tab = open_first_crack(33)
+  tab.type("Opening", "10")
+  tab.press("g")
+  do_it(tab)
+  tab.click("Undo")
+  expect tab.value("Opening") == "10" and not is_marked(tab)
+  tab.press("b")
+  expect tab.value("Opening") == "26" and is_marked(tab)
+  expect praise(tab) == "Solved with the guide, in 1 cut" and score(tab, 1) == "1 cut, par 1"
 }
 
 test "a remembered solution that's wrong counts as none, and one that can't be read gets the notice" {

@@ -1,6 +1,6 @@
 import test_tabs { BrowserTab, css, wait }
 import ../player { coaching, go_to, make_cut, open_game, placement, readings }
-import ../rules/cut { Cut }
+import ../rules/cut { Cut, Fork }
 
 with test_tabs
 
@@ -34,6 +34,24 @@ test "Fork makes a narrower wedge where the usual one would crowd another cut" {
   for position in [466, 511] { make_cut(tab, Cut { side: :right, position }) }
   tab.click("Fork")
   expect readings(tab) == ["0°", "0°", "5.0 m", "51.1 m", "square"]
+}
+
+test "a fork that's straightened and forked again starts afresh, and Undo brings the first back" {
+  tab = open_game()
+  go_to(tab, "The Wedge")
+  make_cut(tab, Cut {
+    side: :left,
+    position: 476,
+    opening: 50,
+    fork: Fork { spread: 26, opening: 60 },
+  })
+
+  tab.click("Fork")
+  expect readings(tab) == ["90°", "47.6 m", "square"]
+  tab.click("Fork")
+  expect readings(tab) == ["45°", "45°", "6.0 m", "47.6 m", "square"]
+  for _ in 0..2 { tab.click("Undo") }
+  expect readings(tab) == ["50°", "60°", "5.2 m", "47.6 m", "square"]
 }
 
 test "a slider that's pushed too far comes back to where the cut stopped" {
