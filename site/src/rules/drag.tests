@@ -138,7 +138,7 @@ test "a swing that ends where it began changes nothing, wherever it has been" (s
   }
 }
 
-test "so it is if the pointer circles the hinge, or takes hold just beside it" {
+test "a swing out and back changes nothing, even round the hinge or from just beside it" {
   ajar = Cut { ..shut, opening: 10 }
   round_trip = [(300.0, 80.0), (200.0, 180.0), (100.0, 80.0), (200.0, -20.0), (300.0, 80.0)]
   expect dragged([ajar], round_trip) == ([ajar], none)

@@ -31,7 +31,7 @@ test "every foothold is on firm ice, in the section that it names" (moves: List<
   expect_firm_footholds(ice, pools)
 }
 
-test "so is every foothold among a real valley's lakes" (seed: u32) {
+test "every foothold among a real valley's lakes is on firm ice, in its own section" (seed: u32) {
   var dice = random.new(seed)
   (ice, pools) = among_lakes(edit dice)
   expect_firm_footholds(ice, pools)

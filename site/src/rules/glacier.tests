@@ -91,7 +91,9 @@ test "the sections are convex, and add up to the whole slab" (moves: List<Move>)
   expect_whole_slab(played(test_slab(), moves))
 }
 
-test "so are the sections between cuts that are packed close together" (seed: u32) {
+test "the sections between tightly packed cuts are convex, and add up to the whole slab" (
+  seed: u32,
+) {
   var dice = random.new(seed)
   positions = List.filled_by(40, _ => 70 + dice.below(861))
   expect_whole_slab(drawn_glacier(edit dice, test_slab(), positions, 30))

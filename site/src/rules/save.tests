@@ -29,6 +29,28 @@ fn record_of(saved: Progress, number: Int) -> Text {
   "[{number},{json.encode(saved.attempts[number])}]"
 }
 
+// The save's text, with something else in place of one valley's record.
+fn with_record(saved: Progress, number: Int, other: Str) -> Text {
+  json.encode(saved).replace(record_of(saved, number), other)
+}
+
+// Each text that differs from this one by a character that's added, changed or left out, from
+// `start` up to `end`. The characters are JSON's punctuation, and a few that it has no such use
+// for.
+fn slips(text: Str, start: Int, end: Int) -> List<Text> {
+  var found = List<Text>()
+  for at in start..end {
+    for slip in ["", "[", "]", "\{", "}", `"`, ",", ":", `\`, "x", " ", "7", "-", "é"] {
+      for resumes in [at, at + 1] { found.push(text[..at] + slip + text[resumes..]) }
+    }
+  }
+
+  found
+}
+
+// What a damaged text comes to on the page.
+fn read(text: Str) -> Progress { read_whole(text) else salvage(text) }
+
 fn keeps_the_others(found: Progress, saved: Progress, damaged: Int) -> Bool {
   found.current == saved.current
     and saved.attempts.all(
@@ -91,18 +113,11 @@ test "junk that only has a record's shape isn't one" {
   expect salvage(`{"attempts":[[5,{"cuts":[12,{"best":0}]}]]}`).attempts.keys() == [5]
 }
 
-// The digits are left out here, since a record with another valley's number has its own test.
 test "no slip of one character in a record costs another valley anything" {
-  saved = each(sample(), guided_sample())
-  number = each(2, 1, 5, 12, 3)
-  (text, record) = (json.encode(saved), record_of(saved, number))
-  for at in 0..record.size {
-    for slip in ["", "[", "]", "\{", "}", `"`, ",", ":", `\`, "x", " "] {
-      for resumes in [at, at + 1] {
-        damaged = text.replace(record, record[..at] + slip + record[resumes..])
-        expect keeps_the_others(salvage(damaged), saved, number)
-      }
-    }
+  (saved, number) = (each(sample(), guided_sample()), each(2, 1, 5, 12, 3))
+  record = record_of(saved, number)
+  for slipped in slips(record, 0, record.size) {
+    expect keeps_the_others(salvage(with_record(saved, number, slipped)), saved, number)
   }
 }
 
@@ -126,22 +141,15 @@ test "a save that's cut short keeps each record that's whole" {
   }
 }
 
-// What a damaged text comes to on the page.
-fn read(text: Str) -> Progress { read_whole(text) else salvage(text) }
-
 test "no slip of one character in a mark, or in a guided solution, costs anything" {
-  saved = guided_sample()
-  (text, record) = (json.encode(saved), record_of(saved, each(1, 12, 5)))
+  (saved, number) = (guided_sample(), each(1, 12, 5))
+  (text, record) = (json.encode(saved), record_of(saved, number))
   (start, end) = (record.cut('{').0.size + 1, record.cut_text(`"cuts"`).0.size)
   expect end - start >= 16
-  for at in start..end {
-    for slip in ["", "[", "]", "\{", "}", `"`, ",", ":", `\`, "x", " "] {
-      for resumes in [at, at + 1] {
-        damaged = text.replace(record, record[..at] + slip + record[resumes..])
-        expect read(damaged) == saved
-        expect read_whole(damaged) is none or damaged.replace(" ", "") == text
-      }
-    }
+  for slipped in slips(record, start, end) {
+    damaged = with_record(saved, number, slipped)
+    expect read(damaged) == saved
+    expect read_whole(damaged) is none or damaged.replace(" ", "") == text
   }
 }
 
@@ -150,11 +158,11 @@ test "any other value in place of a mark, or of a guided solution, is damage tha
   is_mark: Bool,
 ) {
   saved = guided_sample()
-  (text, record) = (json.encode(saved), record_of(saved, 5))
+  record = record_of(saved, 5)
   word = if is_mark { `"guided"` } else { `"with_guide"` }
   others = ["null", "false", "", "glacier", "}]\{[", `{"cuts":[],"best":0}`, `[12,{}]`]
   for bad in [junk.tree().json()] + others.map(it => Text(it)) {
-    damaged = text.replace(record, record.replace(word, bad))
+    damaged = with_record(saved, 5, record.replace(word, bad))
     expect (read_whole(damaged) is none) == (bad != word)
     found = read(damaged)
     expect saved.attempts.all((number, attempt) => found.attempts.get(number) == attempt)
@@ -183,7 +191,7 @@ test "damage to a save that has no marks makes none" {
 // The text of valley `number`'s remembered solution is changed, and nothing else.
 fn with_remembered(saved: Progress, number: Int, bad: Str) -> Text {
   (record, name) = (record_of(saved, number), `"remembered":`)
-  json.encode(saved).replace(record, "{record.cut_text(name).0}{name}{bad}}]")
+  with_record(saved, number, "{record.cut_text(name).0}{name}{bad}}]")
 }
 
 fn without_remembered(take saved: Progress, number: Int) -> Progress {
@@ -220,27 +228,22 @@ test "a remembered solution that's cut short, or has a slip in it, costs nothing
     // The record's own brace does for the last one.
     expected = if at == sound.size - 1 { saved } else { without_remembered(saved, number) }
     expect read(with_remembered(saved, number, sound[..at])) == expected
-    for slip in ["", "[", "]", "\{", "}", `"`, ",", ":", `\`, "x", " "] {
-      for resumes in [at, at + 1] {
-        found = read(with_remembered(saved, number, sound[..at] + slip + sound[resumes..]))
-        expect without_remembered(found, number) == without_remembered(saved, number)
-        expect found.attempts[number].remembered is not some(it)
-          or it.is_marked == (number is 5 | 12)
-      }
-    }
+  }
+
+  for slipped in slips(sound, 0, sound.size) {
+    found = read(with_remembered(saved, number, slipped))
+    expect without_remembered(found, number) == without_remembered(saved, number)
+    expect found.attempts[number].remembered is not some(it) or it.is_marked == (number is 5 | 12)
   }
 }
 
 test "no slip of one character in a valley's cuts or score costs its remembered solution" {
   (saved, number) = (guided_sample(), each(2, 5, 12, 3))
-  (text, record) = (json.encode(saved), record_of(saved, number))
-  for at in record.cut('{').0.size + 1..record.cut_text(`"remembered"`).0.size {
-    for slip in ["", "[", "]", "\{", "}", `"`, ",", ":", `\`, "x", " "] {
-      for resumes in [at, at + 1] {
-        found = read(text.replace(record, record[..at] + slip + record[resumes..]))
-        expect found.attempts.get(number)?.remembered == saved.attempts[number].remembered
-      }
-    }
+  record = record_of(saved, number)
+  (start, end) = (record.cut('{').0.size + 1, record.cut_text(`"remembered"`).0.size)
+  for slipped in slips(record, start, end) {
+    found = read(with_record(saved, number, slipped))
+    expect found.attempts.get(number)?.remembered == saved.attempts[number].remembered
   }
 }
 
@@ -253,8 +256,7 @@ test "a record with the wrong number doesn't oust one that remembers a solution"
 
 test "a remembered solution whose name is misspelt is damage too" {
   saved = guided_sample()
-  record = record_of(saved, 5)
-  damaged = json.encode(saved).replace(record, record.replace("remembered", "remembred"))
+  damaged = with_record(saved, 5, record_of(saved, 5).replace("remembered", "remembred"))
   expect read_whole(damaged) is none and salvage(damaged) == without_remembered(saved, 5)
 }
 
@@ -280,31 +282,27 @@ fn older_sample() -> Progress {
 test "no slip of one character in a valley's cuts changes any valley's score" {
   set_time_limit(120s)
   (saved, number) = (each(sample(), guided_sample(), older_sample()), each(2, 1, 5, 12, 3))
-  (text, record) = (json.encode(saved), record_of(saved, number))
   (start, end) = span_of_cuts(saved, number)
-  for at in start..end {
-    for slip in ["", "[", "]", "\{", "}", `"`, ",", ":", `\`, "x", " ", "7", "-", "é"] {
-      for resumes in [at, at + 1] {
-        found = read(text.replace(record, record[..at] + slip + record[resumes..]))
-        expect has_same_scores(found, saved)
-      }
-    }
+  for slipped in slips(record_of(saved, number), start, end) {
+    expect has_same_scores(read(with_record(saved, number, slipped)), saved)
   }
 }
 
 // This junk can't spell the start of a record, which no reader could tell from a real one.
-test "nor does the loss of any run of its cuts, with or without junk in its place" (seed: u32) {
-  marks: List<Text> = ["[", "]", "\{", "}", `"`, ",", ":", `\`, "x"]
+test "no loss of a run of a valley's cuts changes any score, even with junk in its place" (
+  seed: u32,
+) {
+  strays: List<Text> = ["[", "]", "\{", "}", `"`, ",", ":", `\`, "x"]
   var dice = random.new(seed)
   saved = [sample(), guided_sample(), older_sample()][dice.below(3)]
   number = saved.attempts.keys()[dice.below(5)]
-  (text, record) = (json.encode(saved), record_of(saved, number))
+  record = record_of(saved, number)
   (start, end) = span_of_cuts(saved, number)
   for _ in 0..20 {
     (one, other) = (start + dice.below(end - start), start + dice.below(end - start))
-    junk = List.filled_by(dice.below(4), _ => marks[dice.below(marks.size)])
+    junk = List.filled_by(dice.below(4), _ => strays[dice.below(strays.size)])
     damaged = record[..min(one, other)] + junk.join("") + record[max(one, other)..]
-    expect has_same_scores(read(text.replace(record, damaged)), saved)
+    expect has_same_scores(read(with_record(saved, number, damaged)), saved)
   }
 }
 
