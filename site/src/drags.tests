@@ -3,7 +3,11 @@
 import test_tabs { BrowserTab, css }
 import ./rules/cut { Cut, Fork }
 import ./rules/levels { levels }
-import ./player { advice, along, cut_first_valley, go_to, ice, make_cut, open_first_crack, open_game, placement, play_solution, point_at, point_at_opening, praise, readings, score, scroll_just_to, start_drag, start_opening_drag, traces }
+import ./player {
+  advice, along, cut_first_valley, go_to, ice, make_cut, open_first_crack, open_game, placement,
+  play_solution, point_at, point_at_opening, praise, readings, score, scroll_just_to, start_drag,
+  start_opening_drag, traces,
+}
 
 with test_tabs
 

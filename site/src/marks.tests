@@ -1,7 +1,10 @@
 // Ice that the guide has moved is marked, and earns no score.
 import json
 import test_tabs { css }
-import ./player { coaching, go_to, has_notice, is_marked, make_cut, open_game, open_with, play_solution, praise, score }
+import ./player {
+  coaching, go_to, has_notice, is_marked, make_cut, open_game, open_with, play_solution, praise,
+  score,
+}
 import ./rules/cut { Cut }
 import ./rules/levels { levels }
 

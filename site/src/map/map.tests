@@ -1,5 +1,8 @@
 import test_tabs { BrowserTab, css }
-import ../player { coaching, cut_first_valley, drag, go_to, make_cut, open_game, placement, play_solution, point_at, readings, start_drag }
+import ../player {
+  coaching, cut_first_valley, drag, go_to, make_cut, open_game, placement, play_solution, point_at,
+  readings, start_drag,
+}
 import ../rules/cut { Cut }
 import ../rules/geometry { point }
 import ../rules/glacier { Glacier }

@@ -1,5 +1,8 @@
 import test_tabs { BrowserTab, css }
-import ../player { advice, do_it, go_to, ice, is_marked, make_cut, open_game, play_solution, point_at, praise, readings, score, selected, start_drag }
+import ../player {
+  advice, do_it, go_to, ice, is_marked, make_cut, open_game, play_solution, point_at, praise,
+  readings, score, selected, start_drag,
+}
 import ../rules/cut { Cut, Fork }
 import ../rules/samples { left, right }
 
