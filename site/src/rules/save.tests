@@ -111,6 +111,7 @@ test "junk that only has a record's shape isn't one" {
   expect salvage(`{"attempts":[[[5,{}]],[6,{"a":1}],?]}`) == Progress {}
   expect salvage(`{"current":[12,{"best":0}],"attempts":[]}`) == Progress {}
   expect salvage(`{"attempts":[[5,{"cuts":[12,{"best":0}]}]]}`).attempts.keys() == [5]
+  expect salvage(`{"attempts":[[5,{"mark":{"cuts":[12,{"best":0}]}}]]}`).attempts.keys() == [5]
 }
 
 test "no slip of one character in a record costs another valley anything" {
@@ -177,6 +178,10 @@ test "a save that's cut short never has a valley's cuts without their mark, or a
       expect attempt.cuts.is_empty() or attempt.mark == saved.attempts[number].mark
     }
   }
+}
+
+test "a save that's cut short in the middle of a mark still has that mark" {
+  expect salvage(`{"attempts":[[1,{"mark":"gui`).attempts.get(1) == Attempt { mark: :guided }
 }
 
 test "damage to a save that has no marks makes none" {
@@ -252,6 +257,20 @@ test "a record with the wrong number doesn't oust one that remembers a solution"
   saved.record(5, level_at(5), [], false)
   damaged = json.encode(saved).replace("[1,", "[5,") + "?"
   expect keeps_the_others(salvage(damaged), saved, 1)
+}
+
+test "of two records that both solve their valley, one with cuts is kept, or else the first" {
+  var saved = sample()
+  solved = record_of(saved, 2)
+  saved.record(2, level_at(2), [], false)
+  started_over = record_of(saved, 2)
+  (first, second, kept) = each(
+    (started_over, solved, solved),
+    (solved, started_over, solved),
+    (solved, solved.replace(`"best":2`, `"best":1`), solved),
+  )
+
+  expect record_of(salvage(`{"attempts":[` + "{first},{second}]}"), 2) == kept
 }
 
 test "a remembered solution whose name is misspelt is damage too" {
