@@ -14,7 +14,7 @@ test "every valley can be solved from the panel, one after another" {
   tab = open_game()
   for level in levels {
     expect valley(tab) == level.name and praise(tab) == ""
-    play_solution(tab, level.solution)
+    play_solution(tab, level.hinted_cuts)
     expect praise(tab) == "Solved on par, in {level.par().with_noun("cut", "cuts")}"
     tab.click("Next valley")
   }
@@ -25,7 +25,7 @@ test "solving the last valley in the atlas brings another" {
   tab.click("Valleys")
   expect tab.count(css(".tile")) == 12
   tab.click(level_at(12).name)
-  play_solution(tab, level_at(12).solution)
+  play_solution(tab, level_at(12).hinted_cuts)
   tab.click("Next valley")
   tab.reload()
   expect valley(tab) == level_at(13).name
@@ -46,7 +46,7 @@ test "valley 9999 is the last, so it has no Next valley button" {
 test "a spare cut is over par, and the best score stays when the ice is started over" {
   tab = open_game()
   go_to(tab, "Meltwater")
-  play_solution(tab, [Cut { side: :left, position: 120 }] + levels[5].solution)
+  play_solution(tab, [Cut { side: :left, position: 120 }] + levels[5].hinted_cuts)
   expect praise(tab) == "Solved in 3 cuts. Par is 2"
   tab.click("Valleys")
   expect tab.texts(css(".solved")) == ["3 cuts, par 2"] and tab.count(css(".par")) == 0
@@ -86,7 +86,7 @@ test "a way across isn't a solution while the ice is on rock, and nor is ice tha
 test "undo and redo score the ice that they bring back, and not the ice that they take away" {
   tab = open_game()
   go_to(tab, "The Dogleg")
-  play_solution(tab, levels[1].solution)
+  play_solution(tab, levels[1].hinted_cuts)
   tab.click("Start over")
   for button in ["Undo", "Redo", "Undo"] { tab.click(button) }
   while not tab.is_disabled("Undo") { tab.click("Undo") }

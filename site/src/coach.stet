@@ -62,13 +62,13 @@ pub view Coach() {
 
 view Victory() {
   live cuts = game.glacier.cuts.size
-  live is_guided = game.settled.is_guided
+  live is_marked = game.settled.is_marked
 
   <div class="victory">
     <Icon
-      name={if @cuts <= game.level.par() and not @is_guided { icons.star } else { icons.check }}
+      name={if @cuts <= game.level.par() and not @is_marked { icons.star } else { icons.check }}
     />
-    <strong>{praise(@cuts, game.level.par(), @is_guided)}</strong>
+    <strong>{praise(@cuts, game.level.par(), @is_marked)}</strong>
     if Number.of(game.number + 1) is some(next) {
       <button class="primary" on.click={game.open_level(next)}>
         "Next valley" <Icon name={icons.arrow_right}/>
@@ -77,9 +77,9 @@ view Victory() {
   </div>
 }
 
-fn praise(cuts: Int, par: Int, is_guided: Bool) -> Text {
+fn praise(cuts: Int, par: Int, is_marked: Bool) -> Text {
   count = cuts.with_noun("cut", "cuts")
-  if is_guided { return "Solved with the guide, in {count}" }
+  if is_marked { return "Solved with the guide, in {count}" }
   if cuts > par { return "Solved in {count}. Par is {par}" }
   "Solved {if cuts < par { "under" } else { "on" }} par, in {count}"
 }

@@ -479,7 +479,7 @@ test "whatever move comes in the middle of a slider's drag, the rest of it chang
 
   tab = open_game(has_touch: true)
   go_to(tab, "The Dogleg")
-  play_solution(tab, levels[1].solution)
+  play_solution(tab, levels[1].hinted_cuts)
   for turn, ending in endings {
     slider = ["Position", "Opening", "Slant"][turn % 3]
     tab.press("b")

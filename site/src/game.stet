@@ -75,7 +75,7 @@ pub live selected: Size? = if @glacier.cuts.is_empty() {
 // Why the latest move was refused, or stopped short.
 pub var refusal: Refusal? = none
 
-// How many of the solution's cuts are outlined on the map.
+// How many of the hinted cuts are outlined on the map.
 pub var hints: Size = 0
 
 pub var is_guide_on = false
@@ -83,8 +83,8 @@ pub var is_guide_on = false
 pub live valley = @level.valley()
 pub live verdict = judge(@glacier, @valley, @level.pools)
 
-pub live solution: Ice? = @progress.solution(@number, @level)
-pub live can_go_back = @solution is some(ice) and ice.glacier.cuts != @glacier.cuts
+pub live remembered_ice: Ice? = @progress.remembered_ice(@number, @level)
+pub live can_go_back = @remembered_ice is some(ice) and ice.glacier.cuts != @glacier.cuts
 
 // The cut that letting go would make.
 pub live planned: Plan? = if @drag is some(:cutting(stroke)) {
@@ -112,7 +112,7 @@ task forget_refusal {
 pub fn settle() {
   @chosen = @held else @chosen
   @drag = none
-  if @glacier.cuts != @settled.glacier.cuts { step_to(Ice(@glacier, @settled.is_guided)) }
+  if @glacier.cuts != @settled.glacier.cuts { step_to(Ice(@glacier, @settled.is_marked)) }
 }
 
 fn step_to(take ice: Ice) {
@@ -124,7 +124,7 @@ fn step_to(take ice: Ice) {
 
 fn save() {
   (level_number, played, ice) = (@number, copy @level, copy @settled)
-  change_save(it => it.record(level_number, played, ice.glacier.cuts, ice.is_guided))
+  change_save(it => it.record(level_number, played, ice.glacier.cuts, ice.is_marked))
 }
 
 // The text may have been damaged since this tab last heard of it.
@@ -261,7 +261,7 @@ pub fn back_to_solved() {
   @chosen = 0
 
   // That may have finished a drag, and remembered the ice that it left.
-  if @can_go_back and @solution is some(ice) { step_to(ice) }
+  if @can_go_back and @remembered_ice is some(ice) { step_to(ice) }
 }
 
 pub fn undo() {

@@ -34,7 +34,7 @@ test "marked ice gets the tick of a solution that's over par, and not the star" 
   tab.type("Opening", "29")
   guided = tab.attribute(icon, "d")
   go_to(tab, "Meltwater")
-  play_solution(tab, [Cut { side: :left, position: 120 }] + levels[5].solution)
+  play_solution(tab, [Cut { side: :left, position: 120 }] + levels[5].hinted_cuts)
   expect guided is not none and tab.attribute(icon, "d") == guided
   tab.click("Cut 1")
   tab.click("Heal")
@@ -56,7 +56,7 @@ test "the mark goes when the slab is whole, and Undo and Redo bring back each ic
 }
 
 test "marked ice leaves a score alone, even one that it would beat" {
-  cuts = json.encode([Cut { side: :left, position: 120 }] + levels[5].solution)
+  cuts = json.encode([Cut { side: :left, position: 120 }] + levels[5].hinted_cuts)
   tab = open_with(`{"current":6,"attempts":[[6,{"mark":"guided","cuts":` + cuts + `,"best":3}]]}`)
   tab.click("Heal")
   expect coaching(tab).starts_with("Solved with the guide, in 2 cuts")

@@ -38,8 +38,8 @@ test "cuts that couldn't be saved outlast another tab's save" {
 test "two tabs keep each other's scores" {
   (first, second) = (open_game(), open_game())
   go_to(second, "The Dogleg")
-  play_solution(first, levels[0].solution)
-  play_solution(second, levels[1].solution)
+  play_solution(first, levels[0].hinted_cuts)
+  play_solution(second, levels[1].hinted_cuts)
   first.click("Valleys")
   expect first.texts(css(".solved")) == ["1 cut, par 1", "2 cuts, par 2"]
 }

@@ -22,7 +22,7 @@ const sound = `{"current":3,"attempts":[`
 fn with_solutions() -> Text {
   var text: Text = sound
   for level in levels[..3] {
-    cuts = json.encode(level.solution)
+    cuts = json.encode(level.hinted_cuts)
     scored = `{"cuts":` + cuts + `,"best":` + "{level.par()}"
     text =
       text.replace(scored, scored + `,"remembered":{"is_marked":false,"solution":` + cuts + "}")
@@ -70,7 +70,7 @@ test "a first visit gives no notice, and nor does the save that it makes" {
   expect not has_notice(tab)
   for level in levels[..3] {
     go_to(tab, level.name)
-    play_solution(tab, level.solution)
+    play_solution(tab, level.hinted_cuts)
   }
 
   tab.reload()

@@ -90,7 +90,7 @@ test "Undo and Redo are moves, so a solution that they bring back is the later o
 fn open_started_over(number: Int, width: Int, height: Int) -> BrowserTab {
   tab = open_game(width: width, height: height, has_touch: true)
   go_to(tab, levels[number - 1].name)
-  play_solution(tab, levels[number - 1].solution)
+  play_solution(tab, levels[number - 1].hinted_cuts)
   tab.click("Start over")
   scroll_just_to(tab, back, bottom: height)
   tab
@@ -192,7 +192,7 @@ test "a quick press anywhere else works, and two on Undo take back two moves" {
 test "two tabs share the solution" {
   first = open_game()
   go_to(first, "The Dogleg")
-  play_solution(first, levels[1].solution)
+  play_solution(first, levels[1].hinted_cuts)
   solved = ice(first)
   second = open_game()
   second.click("Start over")
@@ -297,7 +297,7 @@ test "whatever two tabs do, B solves the valley in as few cuts as ever, and one 
   var dice = random.new(each(0..3))
   tabs = [open_game(), open_game()]
   for tab in tabs { go_to(tab, "Meltwater") }
-  play_solution(tabs[0], [Cut { side: :left, position: 120 }] + levels[5].solution)
+  play_solution(tabs[0], [Cut { side: :left, position: 120 }] + levels[5].hinted_cuts)
   keys = ["c", "s", "backspace", "control+z", "control+shift+z", "b"]
   var fewest = 3
   for _ in 0..15 {

@@ -20,7 +20,7 @@ pub view Goals() {
           many="forks"
         />
       }
-      if game.settled.is_guided {
+      if game.settled.is_marked {
         <p class="mark"><Icon name={icons.compass}/>"Guided, so no score"</p>
       }
     </div>

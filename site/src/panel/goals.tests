@@ -46,7 +46,7 @@ test "a fork counts as a cut and a fork, and the wider of its steps is shown" {
   tab = open_game()
   go_to(tab, "The Wedge")
   expect tab.texts(css(".tally")) == ["0 of 1 cut", "0 of 1 fork"]
-  play_solution(tab, levels[4].solution)
+  play_solution(tab, levels[4].hinted_cuts)
   expect tab.texts(css(".tally")) == ["1 of 1 cut", "1 of 1 fork"] and tab.count(css(".used")) == 2
   expect goals(tab)[3] == "The hiker's widest step is 0.97 m"
   expect readings(tab) == ["33°", "36°", "5.2 m", "47.6 m", "square"]

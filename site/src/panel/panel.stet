@@ -30,7 +30,7 @@ pub view Panel() {
     <section class="level">
       <small>"Valley {game.number} · Par {game.level.par()}"</small>
       <h2>{game.level.name}</h2>
-      <p>{game.level.advice}</p>
+      <p>{game.level.blurb}</p>
     </section>
     <Goals/>
     <CutEditor/>

@@ -4,7 +4,7 @@ import ../game
 import ./shield { Shield }
 
 pub view Toolbar() {
-  if game.solution is not none {
+  if game.remembered_ice is not none {
     <button
       class="small back"
       disabled={not game.can_go_back}

@@ -23,8 +23,8 @@ spec fn solves(level: Level, glacier: Glacier) -> Bool {
 
 // The first so many cuts are the hinted ones.
 spec fn follows_hints(level: Level, cuts: [Cut], count: Int) -> Bool {
-  0 <= count <= min(cuts.size, level.solution.size)
-    and every i in 0..count { cuts[i] == level.solution[i] }
+  0 <= count <= min(cuts.size, level.hinted_cuts.size)
+    and every i in 0..count { cuts[i] == level.hinted_cuts[i] }
 }
 
 // Returns none if the valley is solved.
@@ -39,9 +39,9 @@ pub fn advise(level: Level, glacier: Glacier) -> Advice? {
   // A move that doesn't end the puzzle gains a hinted cut, and the last of those always ends it. So
   // no ice takes more moves than par.
   claim if result is some(advice) and not solves(level, advice.after) {
-    advice.after.cuts == level.solution or every count in 0..=level.solution.size {
+    advice.after.cuts == level.hinted_cuts or every count in 0..=level.hinted_cuts.size {
       if follows_hints(level, glacier.cuts, count) {
-        count + 1 < level.solution.size and follows_hints(level, advice.after.cuts, count + 1)
+        count + 1 < level.hinted_cuts.size and follows_hints(level, advice.after.cuts, count + 1)
       }
     }
   }
@@ -58,18 +58,18 @@ fn toward_hints(level: Level, glacier: Glacier) -> Advice {
   claim match result.move {
     :set_cut(index) => {
       (hinted, below) =
-        (level.solution[..index + 1], glacier.cuts[min(index + 1, glacier.cuts.size)..])
-      can_stay = index + 1 < level.solution.size and is_allowed(level.slab, hinted + below)
+        (level.hinted_cuts[..index + 1], glacier.cuts[min(index + 1, glacier.cuts.size)..])
+      can_stay = index + 1 < level.hinted_cuts.size and is_allowed(level.slab, hinted + below)
       follows_hints(level, glacier.cuts, index)
         and not follows_hints(level, glacier.cuts, index + 1)
         and result.after.cuts == if can_stay { hinted + below } else { hinted }
     }
-    :heal_extras => follows_hints(level, glacier.cuts, level.solution.size)
-      and result.after.cuts == level.solution
+    :heal_extras => follows_hints(level, glacier.cuts, level.hinted_cuts.size)
+      and result.after.cuts == level.hinted_cuts
     :slide(_) => false
   }
 
-  for index, hinted in level.solution {
+  for index, hinted in level.hinted_cuts {
     if glacier.cuts.get(index) == hinted { continue }
     after = with_hinted_cut(level, glacier, index) else first_hinted_cuts(level, index + 1)
     return Advice { move: :set_cut(index), after }
@@ -81,11 +81,11 @@ fn toward_hints(level: Level, glacier: Glacier) -> Advice {
 // Returns none if the cuts below can't stay.
 fn with_hinted_cut(level: Level, glacier: Glacier, index: Size) -> Glacier? {
   if index + 1 == level.par() or index + 1 >= glacier.cuts.size { return none }
-  Glacier(level.slab, level.solution[..index + 1] + glacier.cuts[index + 1..]) catch _ { none }
+  Glacier(level.slab, level.hinted_cuts[..index + 1] + glacier.cuts[index + 1..]) catch _ { none }
 }
 
 fn first_hinted_cuts(level: Level, count: Size) -> Glacier {
-  Glacier(level.slab, level.solution[..count]) catch _ {
-    panic("a solution keeps the rules at each cut on the way")
+  Glacier(level.slab, level.hinted_cuts[..count]) catch _ {
+    panic("the hinted cuts keep the rules one by one")
   }
 }

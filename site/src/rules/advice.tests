@@ -59,8 +59,8 @@ test "the last hinted cut heals the cuts below it, even if they could stay" {
 test "ice that has every hinted cut has its extra cuts healed" {
   real = level_at(meltwater)
   level = Level { ..real, slab: Slab { ..real.slab, allowance: Allowance { cuts: 4 } } }
-  advice = advise(level, Glacier(level.slab, level.solution + [left(800, 60), left(900, 60)]))
-  expect advice?.move == :heal_extras and advice?.after.cuts == level.solution
+  advice = advise(level, Glacier(level.slab, level.hinted_cuts + [left(800, 60), left(900, 60)]))
+  expect advice?.move == :heal_extras and advice?.after.cuts == level.hinted_cuts
 }
 
 // Starts from whole ice or nearly solved ice, and tries some cuts, a few of them hinted ones.
@@ -77,7 +77,7 @@ fn any_ice(edit dice: Rng, level: Level) -> Glacier {
     }
 
     drawn = drawn_cut(edit dice, 70 + dice.below(level.slab.length - 140), 90)
-    hinted = level.solution[dice.below(level.par())]
+    hinted = level.hinted_cuts[dice.below(level.par())]
     _ = glacier.add(if dice.chance(0.2) { hinted } else { drawn }) catch _ { continue }
   }
 
@@ -96,6 +96,8 @@ test "in every valley, the hinted cuts keep the rules one by one" {
   set_time_limit(120s)
   for number in 1..=9999 {
     level = level_at(number)
-    for count in 1..=level.par() { expect Glacier(level.slab, level.solution[..count]) succeeds }
+    for count in 1..=level.par() {
+      expect Glacier(level.slab, level.hinted_cuts[..count]) succeeds
+    }
   }
 }

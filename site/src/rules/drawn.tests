@@ -97,7 +97,7 @@ pub fn drawn_level(edit dice: Rng) -> Level {
 // Moves a few of the solution's knobs a little, so that the ice only just fits or only just
 // doesn't.
 pub fn near_solution(edit dice: Rng, level: Level) -> Glacier {
-  var glacier = Glacier(level.slab, level.solution)
+  var glacier = Glacier(level.slab, level.hinted_cuts)
   for _ in 0..3 {
     (index, knob) = (dice.below(glacier.cuts.size), Knob.all[dice.below(Knob.all.size)])
     _ = glacier.adjust(index, knob, glacier.cuts[index].get(knob) + dice.below(17) - 8)

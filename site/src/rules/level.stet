@@ -13,32 +13,33 @@ import ./valley { Contact, Pillar, Reach, Valley }
 pub const map_width = 1200.0
 pub const map_height = 800.0
 
-// The slab and the valley both set off from the middle of the slab's head. `solution` is one way to
-// solve the level, which gives the hints and sets the par.
+// The slab and the valley both set off from the middle of the slab's head. `blurb` is the line
+// under the level's name. `hinted_cuts` are one way to solve it, which the hints show and which
+// sets the par.
 pub data Level {
   name: Text,
-  advice: Text,
+  blurb: Text,
   slab: Slab,
   course: List<Reach>,
   pillars: List<Pillar> = [],
   pools: List<Pool> = [],
-  solution: List<Cut>,
+  hinted_cuts: List<Cut>,
 }
 
 pub fn slab_at(x: F64, y: F64, heading: Int, length: Length, allowance: Allowance) -> Slab {
   Slab { head: Pose(point(0.0, slab_width / 2.0), point(x, y), heading), length, allowance }
 }
 
-pub fn Level.par(self) -> Size { @solution.size }
+pub fn Level.par(self) -> Size { @hinted_cuts.size }
 
 pub fn Level.valley(self) -> Valley {
   Valley.carve(@slab.head.anchor, @slab.head.heading, @course, @pillars)
 }
 
-// Each hint shows one more of the solution's cuts, by the sections down to the one below it.
+// Each hint shows one more of the hinted cuts, by the sections down to the one below it.
 pub fn Level.hinted_sections(self, hints: Size) -> List<Section> {
   if hints == 0 { return [] }
-  solved = Glacier(@slab, @solution) catch _ { panic("a solution keeps the rules") }
+  solved = Glacier(@slab, @hinted_cuts) catch _ { panic("the hinted cuts keep the rules") }
   solved.sections[..solved.section_above(min(hints, @par())) + 1]
 }
 

@@ -7,15 +7,16 @@ fn verdict_on(level: Level, cuts: [Cut]) -> Verdict {
   judge(Glacier(level.slab, cuts), level.valley(), level.pools)
 }
 
-test "every level is solved by its solution, and not before" {
+test "every level is solved by its hinted cuts, and not before" {
   level = levels[each(0..levels.size)]
-  expect verdict_on(level, level.solution).is_solved()
+  expect verdict_on(level, level.hinted_cuts).is_solved()
   expect not verdict_on(level, []).is_solved() and verdict_on(level, []).hike.is_open
 }
 
 test "the ice is on the map, both when it's straight and when it's solved" {
   level = levels[each(0..levels.size)]
-  for section in Glacier.uncut(level.slab).sections + Glacier(level.slab, level.solution).sections {
+  for section in Glacier.uncut(level.slab).sections
+      + Glacier(level.slab, level.hinted_cuts).sections {
     expect section.corners.all(it => 0.0 < it.x < map_width and 0.0 < it.y < map_height)
   }
 }
@@ -26,7 +27,7 @@ fn verdicts_on_square_cuts(level: Level) -> List<Verdict> {
   var verdicts = List<Verdict>()
   for position in 380..560 by 3 {
     for opening in 20..80 {
-      cut = Cut { side: level.solution[0].side, position, opening }
+      cut = Cut { side: level.hinted_cuts[0].side, position, opening }
       verdicts.push(judge(Glacier(level.slab, [cut]), valley, level.pools))
     }
   }

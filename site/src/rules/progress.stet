@@ -1,4 +1,4 @@
-// What's kept between visits: the level that's open, how each one was left, and its solution.
+// What's kept between visits: the level that's open, how each one was left, and what it remembers.
 import json { Json }
 import ./cut { Cut }
 import ./glacier { Glacier, is_allowed }
@@ -11,39 +11,39 @@ pub type Number = Int where 1 <= it <= 9999
 pub data Progress { current: Number = 1, attempts: Map<Int, Attempt> = Map() }
 pub Progress is Json
 
-// `best` is the fewest cuts that the level has been solved with, unguided. A save may have any
-// number there, so read it with `Progress.best`. `mark` is on these cuts, and `solved` stays once
-// it's set. Those two are only written when they're set, and come first so that a save that's cut
-// short can't keep the cuts without their mark.
+// How one level was left. `best` is the fewest cuts that it has been solved with, unmarked. A save
+// may have any number there, so read it with `Progress.best`. `mark` is on these cuts, and
+// `solved_with_guide` stays once it's set. Those two are only written when they're set, and come
+// first so that a save that's cut short can't keep the cuts without their mark.
 pub data Attempt {
   mark: Mark? = none,
-  solved: Aid? = none,
+  solved_with_guide: Aid? = none,
   cuts: List<Cut> = [],
   best: Int? = none,
   remembered: Remembered? = none,
 }
 
-// Neither field has a default, so a solution can't be read without its mark. Their names aren't an
-// Attempt's, since a damaged save is searched for those.
-pub data Remembered { is_marked: Bool, solution: List<Cut> }
+// Neither field has a default, so a solution can't be read without its mark. Their saved names
+// aren't an Attempt's, since a damaged save is searched for those.
+pub data Remembered { is_marked: Bool, cuts: List<Cut> }
 
 pub type Mark = guided
 pub type Aid = with_guide
 
-pub Attempt is Json
-pub Remembered is Json
+pub Attempt is Json { solved_with_guide as "solved" }
+pub Remembered is Json { cuts as "solution" }
 pub Mark is Json
 pub Aid is Json
 
-// A glacier, and whether the guide has made a move on it since it was last whole.
-pub type Ice { pub readonly glacier: Glacier, pub readonly is_guided: Bool }
-  claim not (@is_guided and @glacier.cuts.is_empty())
+// A glacier, which is marked if the guide has made a move on it since it was last whole.
+pub type Ice { pub readonly glacier: Glacier, pub readonly is_marked: Bool }
+  claim not (@is_marked and @glacier.cuts.is_empty())
 
-pub fn Ice.new(take glacier: Glacier, is_guided: Bool) -> Ice {
+pub fn Ice.new(take glacier: Glacier, is_marked: Bool) -> Ice {
   claim identical(result.glacier, glacier)
-  claim result.is_guided == (is_guided and glacier.cuts.size > 0)
+  claim result.is_marked == (is_marked and glacier.cuts.size > 0)
 
-  Ice { is_guided: is_guided and not glacier.cuts.is_empty(), glacier }
+  Ice { is_marked: is_marked and not glacier.cuts.is_empty(), glacier }
 }
 
 // The cuts keep the rules, and solve the level.
@@ -52,38 +52,39 @@ spec fn solves(level: Level, cuts: [Cut]) -> Bool {
   judge(glacier, level.valley(), level.pools).is_solved()
 }
 
-spec fn is_made_of(ice: Ice?, cuts: [Cut], is_guided: Bool) -> Bool {
-  ice is some(it) and it.glacier.cuts == cuts and it.is_guided == (is_guided and cuts.size > 0)
+spec fn is_made_of(ice: Ice?, cuts: [Cut], is_marked: Bool) -> Bool {
+  ice is some(it) and it.glacier.cuts == cuts and it.is_marked == (is_marked and cuts.size > 0)
 }
 
-fn solved_ice(level: Level, cuts: [Cut], is_guided: Bool) -> Ice? {
-  claim if solves(level, cuts) { is_made_of(result, cuts, is_guided) } else { result is none }
+fn solved_ice(level: Level, cuts: [Cut], is_marked: Bool) -> Ice? {
+  claim if solves(level, cuts) { is_made_of(result, cuts, is_marked) } else { result is none }
 
   glacier = Glacier(level.slab, cuts) catch _ { return none }
   if not judge(glacier, level.valley(), level.pools).is_solved() { return none }
-  Ice(glacier, is_guided)
+  Ice(glacier, is_marked)
 }
 
-// Older saves remember nothing, so ice that was left solving the level stands in.
-pub fn Attempt.solution(self, level: Level) -> Ice? {
+// What Back to solved brings back. Older saves remember nothing, so ice that was left solving the
+// level stands in.
+pub fn Attempt.remembered_ice(self, level: Level) -> Ice? {
   claim match @remembered {
-    some(it) if solves(level, it.solution) => is_made_of(result, it.solution, it.is_marked)
+    some(it) if solves(level, it.cuts) => is_made_of(result, it.cuts, it.is_marked)
     _ if solves(level, @cuts) => is_made_of(result, @cuts, @mark is not none)
     else => result is none
   }
 
-  kept = if @remembered is some(it) { solved_ice(level, it.solution, it.is_marked) } else { none }
+  kept = if @remembered is some(it) { solved_ice(level, it.cuts, it.is_marked) } else { none }
   if kept is not none { kept } else { solved_ice(level, @cuts, @mark is not none) }
 }
 
-pub fn Progress.solution(self, number: Int, level: Level) -> Ice? {
+pub fn Progress.remembered_ice(self, number: Int, level: Level) -> Ice? {
   // Whatever the save holds, what's brought back solves this level.
   claim if result is some(ice) {
     identical(ice.glacier.slab, level.slab)
       and judge(ice.glacier, level.valley(), level.pools).is_solved()
   }
 
-  (try @attempts.get(number)).solution(level)
+  (try @attempts.get(number)).remembered_ice(level)
 }
 
 pub fn Progress.best(self, number: Int, level: Level) -> Size? {
@@ -102,7 +103,7 @@ pub fn Progress.best(self, number: Int, level: Level) -> Size? {
 pub fn Progress.is_marked(self, number: Int) -> Bool { @attempts.get(number)?.mark is not none }
 
 pub fn Progress.was_solved_with_guide(self, number: Int) -> Bool {
-  @attempts.get(number)?.solved is not none
+  @attempts.get(number)?.solved_with_guide is not none
 }
 
 // Each level with its number, as far as the first unsolved one that's numbered `from` or more.
@@ -117,7 +118,7 @@ pub fn Progress.levels_until_unsolved(self, from: Number) -> List<(Number, Level
   }
 }
 
-pub fn Progress.record(edit self, number: Number, level: Level, cuts: [Cut], is_guided: Bool) {
+pub fn Progress.record(edit self, number: Number, level: Level, cuts: [Cut], is_marked: Bool) {
   spec is_solved = solves(level, cuts)
 
   // A best score is never lost, and only a solution can set one.
@@ -133,15 +134,15 @@ pub fn Progress.record(edit self, number: Number, level: Level, cuts: [Cut], is_
   }
 
   // Marked ice never earns a score. If it's a solution, that's noted for good.
-  claim if is_guided { @best(number, level) == (old self).best(number, level) }
+  claim if is_marked { @best(number, level) == (old self).best(number, level) }
   claim @was_solved_with_guide(number)
-    == ((old self).was_solved_with_guide(number) or (is_solved and is_guided))
+    == ((old self).was_solved_with_guide(number) or (is_solved and is_marked))
 
   // There's no score of 0, so a whole slab earns none.
   claim if cuts.size == 0 { @best(number, level) == (old self).best(number, level) }
 
   // Any other solution scores its number of cuts, unless the level has been solved in fewer.
-  claim if is_solved and not is_guided and cuts.size > 0 {
+  claim if is_solved and not is_marked and cuts.size > 0 {
     @best(number, level) == match (old self).best(number, level) {
       some(fewest) if fewest < cuts.size => fewest
       else => cuts.size
@@ -149,40 +150,41 @@ pub fn Progress.record(edit self, number: Number, level: Level, cuts: [Cut], is_
   }
 
   // A solution is remembered with its mark, unless the one that's remembered has fewer cuts.
-  spec was = (old self).solution(number, level)
+  spec was = (old self).remembered_ice(number, level)
   claim match was {
     some(ice) if not is_solved or ice.glacier.cuts.size < cuts.size =>
-      is_made_of(@solution(number, level), ice.glacier.cuts, ice.is_guided)
-    _ if is_solved => is_made_of(@solution(number, level), cuts, is_guided)
-    else => @solution(number, level) is none
+      is_made_of(@remembered_ice(number, level), ice.glacier.cuts, ice.is_marked)
+    _ if is_solved => is_made_of(@remembered_ice(number, level), cuts, is_marked)
+    else => @remembered_ice(number, level) is none
   }
 
   // No move loses a solution, except by making another with as few cuts.
   claim if was is some(before) {
-    @solution(number, level) is some(now) and now.glacier.cuts.size <= before.glacier.cuts.size
+    @remembered_ice(number, level) is some(now)
+      and now.glacier.cuts.size <= before.glacier.cuts.size
   }
 
   // The level's cuts are kept with their mark, and nothing else changes.
   claim @attempts.get(number)?.cuts == some(cuts) and @current == old @current
-  claim @is_marked(number) == is_guided
+  claim @is_marked(number) == is_marked
   claim every other: Int {
     other == number or @attempts.get(other) == (old @attempts).get(other)
   }
 
   best = @best(number, level)
-  earlier = @solution(number, level)
-  latest = solved_ice(level, cuts, is_guided)
+  earlier = @remembered_ice(number, level)
+  latest = solved_ice(level, cuts, is_marked)
   is_beaten = earlier is some(ice) and ice.glacier.cuts.size < cuts.size
   kept = if latest is none or is_beaten { earlier } else { latest }
 
   edit attempt = @attempts.get_or_insert(number, Attempt {})
   attempt.remembered =
-    kept.map(ice => Remembered { is_marked: ice.is_guided, solution: ice.glacier.cuts })
+    kept.map(ice => Remembered { is_marked: ice.is_marked, cuts: ice.glacier.cuts })
   attempt.cuts = cuts
-  attempt.mark = if is_guided { :guided } else { none }
+  attempt.mark = if is_marked { :guided } else { none }
   if latest is none { return }
-  if is_guided {
-    attempt.solved = :with_guide
+  if is_marked {
+    attempt.solved_with_guide = :with_guide
   } else if not cuts.is_empty() {
     attempt.best = min(cuts.size, best else cuts.size)
   }
@@ -198,7 +200,7 @@ pub fn Progress.resume(self, number: Number, level: Level) -> Ice {
       []
     }
 
-  claim result.is_guided == (@is_marked(number) and result.glacier.cuts.size > 0)
+  claim result.is_marked == (@is_marked(number) and result.glacier.cuts.size > 0)
 
   attempt = @attempts.get(number) else return Ice(Glacier.uncut(level.slab), false)
   glacier = Glacier(level.slab, attempt.cuts) catch _ { Glacier.uncut(level.slab) }

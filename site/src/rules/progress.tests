@@ -25,10 +25,10 @@ fn Sketch.cuts(self) -> List<Cut> {
   }
 }
 
-data Drawn { sketch: Sketch, is_guided: Bool }
+data Drawn { sketch: Sketch, is_marked: Bool }
 
 fn recalled(saved: Progress) -> (List<Cut>, Bool)? {
-  saved.solution(8, nunataks).map(ice => (ice.glacier.cuts, ice.is_guided))
+  saved.remembered_ice(8, nunataks).map(ice => (ice.glacier.cuts, ice.is_marked))
 }
 
 test "the solution that's remembered is the last of those with the fewest cuts, from any save" (
@@ -37,23 +37,20 @@ test "the solution that's remembered is the last of those with the fewest cuts, 
   moves: List<Drawn>,
 ) {
   attempt = Attempt {
-    mark: if left.is_guided { :guided } else { none },
+    mark: if left.is_marked { :guided } else { none },
     cuts: left.sketch.cuts(),
-    remembered: stored.map(it => Remembered {
-      is_marked: it.is_guided,
-      solution: it.sketch.cuts(),
-    }),
+    remembered: stored.map(it => Remembered { is_marked: it.is_marked, cuts: it.sketch.cuts() }),
   }
 
   var saved = Progress { attempts: Map.of([attempt], it => (8, it)) }
   var seen: List<Drawn> = [if stored is some(it) and it.sketch.solves { it } else { left }]
   for move in moves {
-    saved.record(8, nunataks, move.sketch.cuts(), move.is_guided)
+    saved.record(8, nunataks, move.sketch.cuts(), move.is_marked)
     seen.push(move)
     solutions = seen.filter(it => it.sketch.solves)
     fewest = solutions.map(it => it.sketch.cuts().size).min()
     last = solutions.last_where(it => it.sketch.cuts().size == fewest)
-    expect recalled(saved) == last.map(it => (it.sketch.cuts(), it.is_guided))
+    expect recalled(saved) == last.map(it => (it.sketch.cuts(), it.is_marked))
   }
 }
 

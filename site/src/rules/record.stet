@@ -52,9 +52,9 @@ pub fn Record.value_even_if_hidden<T: Json + Owned>(self, name: Str) -> T? {
   Fields(@save, first: at).value<T>(name)
 }
 
-// Whether it has one of these words for a mark. Cuts, a score or a solution that's left open runs on
-// into the next records, whose marks are their own. So those fields are passed over, and so is any
-// that starts as a record does.
+// Whether it has one of these words for a mark. Cuts, a score or a solution that's left open runs
+// on into the next records, whose marks are their own. So those fields are passed over, and so is
+// any that starts as a record does.
 pub fn Record.mentions(self, words: [Str]) -> Bool {
   @fields.all.any(
     field => has_any(field.text, words)

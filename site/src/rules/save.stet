@@ -21,7 +21,7 @@ pub fn read_whole(text: Str) -> Progress? {
 
   // The decoder would take a null or a misspelt name for no mark, or no solution.
   marked = saved.attempts.count((_, it) => it.mark is not none)
-  solved_with_guide = saved.attempts.count((_, it) => it.solved is not none)
+  solved_with_guide = saved.attempts.count((_, it) => it.solved_with_guide is not none)
   remembered = saved.attempts.count((_, it) => it.remembered is not none)
   is_whole = has_each(text, mark_words, marked)
     and has_each(text, solved_with_guide_words, solved_with_guide)
@@ -64,7 +64,7 @@ pub fn salvage(text: Str) -> Progress {
 fn read_attempt(record: Record) -> Attempt? {
   attempt = Attempt {
     mark: if record.mentions(mark_words) { :guided } else { none },
-    solved: if record.mentions(solved_with_guide_words) { :with_guide } else { none },
+    solved_with_guide: if record.mentions(solved_with_guide_words) { :with_guide } else { none },
     cuts: record.fields.value<List<Cut>>("cuts") else [],
     best: record.value_even_if_hidden<Int>("best"),
     remembered: record.value_even_if_hidden<Remembered>("remembered"),
@@ -77,8 +77,8 @@ fn read_attempt(record: Record) -> Attempt? {
 // that it allows. If that doesn't tell them apart, the earlier is kept.
 fn ousts(later: Attempt, earlier: Attempt, number: Number) -> Bool {
   level = level_at(number)
-  later_solves = later.solution(level) is not none
-  earlier_solves = earlier.solution(level) is not none
+  later_solves = later.remembered_ice(level) is not none
+  earlier_solves = earlier.remembered_ice(level) is not none
   if later_solves != earlier_solves { return later_solves }
   has_allowed_cuts(later, level) and not has_allowed_cuts(earlier, level)
 }

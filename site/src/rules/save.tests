@@ -7,11 +7,11 @@ import ./progress { Attempt, Number, Remembered }
 // An attempt with a score comes on each side of one with none, and the numbers aren't in order.
 fn sample() -> Progress {
   var saved = Progress { current: 5 }
-  saved.record(2, level_at(2), levels[1].solution, false)
+  saved.record(2, level_at(2), levels[1].hinted_cuts, false)
   saved.record(1, level_at(1), [Cut { side: :right, position: 300, slant: -20 }], false)
-  saved.record(5, level_at(5), levels[4].solution, false)
+  saved.record(5, level_at(5), levels[4].hinted_cuts, false)
   saved.record(12, level_at(12), [], false)
-  saved.record(3, level_at(3), levels[2].solution, false)
+  saved.record(3, level_at(3), levels[2].hinted_cuts, false)
   saved
 }
 
@@ -19,9 +19,9 @@ fn sample() -> Progress {
 fn guided_sample() -> Progress {
   var saved = sample()
   saved.record(1, level_at(1), saved.attempts[1].cuts, true)
-  saved.record(12, level_at(12), level_at(12).solution, true)
+  saved.record(12, level_at(12), level_at(12).hinted_cuts, true)
   saved.record(12, level_at(12), [Cut { side: :left, position: 200 }], false)
-  saved.record(5, level_at(5), levels[4].solution, true)
+  saved.record(5, level_at(5), levels[4].hinted_cuts, true)
   saved
 }
 
@@ -189,7 +189,7 @@ test "damage to a save that has no marks makes none" {
   slip = each("", "]", "\{", `"`, ",")
   for at in 0..text.size {
     found = read(text[..at] + slip + text[at + 1..])
-    expect found.attempts.all((_, it) => it.mark is none and it.solved is none)
+    expect found.attempts.all((_, it) => it.mark is none and it.solved_with_guide is none)
   }
 }
 

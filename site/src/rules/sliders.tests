@@ -61,7 +61,7 @@ fn plain_fix(level: Level, glacier: Glacier) -> List<Cut>? {
 // Nudges the solution until it no longer solves the valley, and then a few times more.
 fn near_miss(edit dice: Rng, level: Level) -> Glacier {
   valley = level.valley()
-  var glacier = Glacier(level.slab, level.solution), misses = 1 + dice.below(12)
+  var glacier = Glacier(level.slab, level.hinted_cuts), misses = 1 + dice.below(12)
   while misses > 0 {
     (index, knob) = (dice.below(glacier.cuts.size), Knob.all[dice.below(Knob.all.size)])
     reach = if knob is :position | :slant { 15 } else { 4 }
@@ -96,7 +96,7 @@ test "the search finds what the plain version does" {
 // Real ice seldom has such ties, so this looks at the order that changes are tried in.
 test "changes are tried by notches, then by slider, and then by value" {
   level = level_at(8)
-  glacier = Glacier(level.slab, level.solution)
+  glacier = Glacier(level.slab, level.hinted_cuts)
   rows: List<Knob> = [:opening, :second_opening, :spread, :position, :slant]
   for tried in [single_slides(glacier), double_slides(glacier)] {
     keys = tried.map(

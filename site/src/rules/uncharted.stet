@@ -34,7 +34,7 @@ pub fn uncharted(number: Int) -> Level {
 }
 
 fn is_playable(level: Level) -> Bool {
-  solved = Glacier(level.slab, level.solution) catch _ { return false }
+  solved = Glacier(level.slab, level.hinted_cuts) catch _ { return false }
   (low, high) = extent(solved)
   high.x - low.x <= map_width - 2.0 * border
     and high.y - low.y <= map_height - 2.0 * border
@@ -52,12 +52,12 @@ fn propose(edit dice: Rng) -> Level {
   solved = Glacier(slab_at(head.x, head.y, heading, slab_length, allowance), cuts)
   Level {
     name: "",
-    advice: "Nobody has been down this valley before, but there's a way. There's always another after it.",
+    blurb: "Nobody has been down this valley before, but there's a way. There's always another after it.",
     slab: solved.slab,
     course: course_round(solved, F64(114 + dice.below(12))),
     pillars: random_pillars(edit dice, solved),
     pools: random_pools(edit dice, cuts),
-    solution: cuts,
+    hinted_cuts: cuts,
   }
 }
 
