@@ -118,57 +118,44 @@ pub fn Progress.levels_until_unsolved(self, from: Number) -> List<(Number, Level
   }
 }
 
+// Keeps what a finished move has left in a level.
 pub fn Progress.record(edit self, number: Number, level: Level, cuts: [Cut], is_marked: Bool) {
   spec is_solved = solves(level, cuts)
+  spec old_best = (old self).best(number, level)
+  spec old_ice = (old self).remembered_ice(number, level)
 
-  // A best score is never lost, and only a solution can set one.
-  claim if (old self).best(number, level) is some(before) {
-    @best(number, level) is some(now) and now <= before
+  // The cuts are kept with their mark, and nothing outside this level's record changes.
+  claim @attempts.get(number)?.cuts == some(cuts) and @is_marked(number) == is_marked
+  claim @current == old @current and every other: Int {
+    other == number or @attempts.get(other) == (old @attempts).get(other)
   }
 
-  claim if not is_solved { @best(number, level) == (old self).best(number, level) }
-  claim every other: Int {
-    every its_level: Level {
-      other == number or @best(other, its_level) == (old self).best(other, its_level)
-    }
+  // An unmarked solution scores its number of cuts, unless the level has been solved in fewer.
+  // There's no score of 0, and no other move changes the score.
+  spec can_score = is_solved and not is_marked and cuts.size > 0
+  claim @best(number, level) == match old_best {
+    _ if not can_score => old_best
+    some(fewest) if fewest < cuts.size => old_best
+    else => some(cuts.size)
   }
 
-  // Marked ice never earns a score. If it's a solution, that's noted for good.
-  claim if is_marked { @best(number, level) == (old self).best(number, level) }
+  // A marked solution is noted for good.
   claim @was_solved_with_guide(number)
     == ((old self).was_solved_with_guide(number) or (is_solved and is_marked))
 
-  // There's no score of 0, so a whole slab earns none.
-  claim if cuts.size == 0 { @best(number, level) == (old self).best(number, level) }
-
-  // Any other solution scores its number of cuts, unless the level has been solved in fewer.
-  claim if is_solved and not is_marked and cuts.size > 0 {
-    @best(number, level) == match (old self).best(number, level) {
-      some(fewest) if fewest < cuts.size => fewest
-      else => cuts.size
-    }
-  }
-
   // A solution is remembered with its mark, unless the one that's remembered has fewer cuts.
-  spec was = (old self).remembered_ice(number, level)
-  claim match was {
+  claim match old_ice {
     some(ice) if not is_solved or ice.glacier.cuts.size < cuts.size =>
       is_made_of(@remembered_ice(number, level), ice.glacier.cuts, ice.is_marked)
     _ if is_solved => is_made_of(@remembered_ice(number, level), cuts, is_marked)
     else => @remembered_ice(number, level) is none
   }
 
-  // No move loses a solution, except by making another with as few cuts.
-  claim if was is some(before) {
+  // Whatever those rules become, no move may lose a score or a solution, or make either worse.
+  claim if old_best is some(before) { @best(number, level) is some(now) and now <= before }
+  claim if old_ice is some(before) {
     @remembered_ice(number, level) is some(now)
       and now.glacier.cuts.size <= before.glacier.cuts.size
-  }
-
-  // The level's cuts are kept with their mark, and nothing else changes.
-  claim @attempts.get(number)?.cuts == some(cuts) and @current == old @current
-  claim @is_marked(number) == is_marked
-  claim every other: Int {
-    other == number or @attempts.get(other) == (old @attempts).get(other)
   }
 
   best = @best(number, level)
