@@ -20,7 +20,7 @@ pub view Atlas(on.close) {
       </button>
     </header>
     <ol>
-      for (number, level) in game.progress.levels_until_unsolved(levels.size + 2) key number {
+      for (number, level) in game.saved.progress.levels_until_unsolved(levels.size + 2) key number {
         <li>
           <Tile
             number={number}
@@ -37,17 +37,21 @@ pub view Atlas(on.close) {
 }
 
 view Tile(number: Number, level: Level, ...button) {
-  live best = game.progress.best(number, level)
+  live best = game.saved.progress.best(number, level)
 
   <button class="plain tile" aria-label={level.name} aria-current={number == game.number} ...>
-    <Thumbnail number={number} level={level} glacier={game.progress.resume(number, level).glacier}/>
+    <Thumbnail
+      number={number}
+      level={level}
+      glacier={game.saved.progress.resume(number, level).glacier}
+    />
     <strong>"{number}. {level.name}"</strong>
     if @best is some(cuts) {
       <small class="score solved" class.par={cuts <= level.par()}>
         <Icon name={if cuts <= level.par() { icons.star } else { icons.check }}/>
         "{cuts.with_noun("cut", "cuts")}, par {level.par()}"
       </small>
-    } else if game.progress.was_solved_with_guide(number) {
+    } else if game.saved.progress.was_solved_with_guide(number) {
       <small class="score solved"><Icon name={icons.check}/>"Solved with the guide"</small>
     } else {
       <small class="score">"Par {level.par()}"</small>

@@ -46,7 +46,7 @@ fn suggest() -> Str {
 pub view Coach() {
   live is_won = game.verdict.is_solved() and game.drag is none
 
-  if game.is_save_damaged {
+  if game.saved.is_damaged {
     <p class="notice" role="alert">"Some saved progress couldn't be read."</p>
   }
   <div class="coach" class.problem={@problem is not none} class.won={@is_won} role="status">

@@ -1,5 +1,4 @@
 // The level that's being played, and the player's moves.
-import storage
 import extra/undo { History }
 import ./rules/advice { Advice }
 import ./rules/cut { Cut, Knob }
@@ -8,36 +7,17 @@ import ./rules/geometry { Point }
 import ./rules/glacier { Glacier, Refusal }
 import ./rules/level { judge }
 import ./rules/levels { level_at }
-import ./rules/progress { Ice, Number, Progress }
-import ./rules/save { read_whole, salvage }
+import ./rules/progress { Ice, Number }
+import ./saves { saved_progress }
 
-const save_key = "progress"
-
-// The slot can't read a damaged text, and puts it aside before it saves over it.
-live saved =
-  storage.slot(save_key, Progress {}, from_text: read_whole, on.outside_change: follow_other_tab())
-
-// What can be read of a damaged text stands in for the slot's value, until the next save.
-var salvaged = salvage_save()
-
-// The slot says nothing of a change that it can't read.
-live other_tabs = storage.watch(save_key, on.outside_change: follow_other_tab())
-
-pub live progress = @salvaged else @saved.value
-pub live is_save_damaged = @salvaged is not none
-
-// After a save has failed, the slot holds moves that the text doesn't have.
-fn salvage_save() -> Progress? {
-  text = try Storage.get(:local, save_key)
-  if @saved.has_failed or read_whole(text) is not none { none } else { salvage(text) }
-}
+pub live saved = saved_progress(on.outside_change: follow_save())
 
 // Another tab may open another level, and this one stays where it is.
-pub var number: Number = @progress.current
+pub var number: Number = @saved.progress.current
 pub live level = level_at(@number)
 
 // The ice as the last finished move left it. A drag that's called off goes back to this.
-pub var settled = @progress.resume(@number, @level)
+pub var settled = @saved.progress.resume(@number, @level)
 
 pub var glacier = @settled.glacier
 
@@ -45,7 +25,7 @@ pub var glacier = @settled.glacier
 tested claim @glacier.slab == @level.slab and @settled.glacier.slab == @level.slab
 
 // Each move builds on what's saved, so it can't wipe what another tab has made.
-tested claim @settled == @progress.resume(@number, @level)
+tested claim @settled == @saved.progress.resume(@number, @level)
 
 pub var drag: Drag? = none
 
@@ -83,7 +63,7 @@ pub var is_guide_on = false
 pub live valley = @level.valley()
 pub live verdict = judge(@glacier, @valley, @level.pools)
 
-pub live remembered_ice: Ice? = @progress.remembered_ice(@number, @level)
+pub live remembered_ice: Ice? = @saved.progress.remembered_ice(@number, @level)
 pub live can_go_back = @remembered_ice is some(ice) and ice.glacier.cuts != @glacier.cuts
 
 // The cut that letting go would make.
@@ -124,39 +104,22 @@ fn step_to(take ice: Ice) {
 
 fn save() {
   (level_number, played, ice) = (@number, copy @level, copy @settled)
-  change_save(it => it.record(level_number, played, ice.glacier.cuts, ice.is_marked))
-}
-
-// The text may have been damaged since this tab last heard of it.
-fn change_save(change: pure fn(edit Progress)) {
-  if salvage_save() is some(found) {
-    var mended = found
-    change(edit mended)
-    @saved.set(mended)
-  } else {
-    @saved.change(change)
-  }
-
-  @salvaged = none
-  follow_progress()
+  @saved.change(it => it.record(level_number, played, ice.glacier.cuts, ice.is_marked))
+  follow_save()
 }
 
 // Takes up the open valley as it's saved. Undo starts afresh, since its steps led to other ice.
 fn resume() {
-  @settled = @progress.resume(@number, @level)
+  @settled = @saved.progress.resume(@number, @level)
   @glacier = @settled.glacier
   @drag = none
   @interruptions += 1
   @history.clear()
 }
 
-fn follow_other_tab() {
-  @salvaged = salvage_save()
-  follow_progress()
-}
-
-fn follow_progress() {
-  if @progress.resume(@number, @level) != @settled { resume() }
+// Another tab may have moved this ice, whether this one hears of it or only finds out as it saves.
+fn follow_save() {
+  if @saved.progress.resume(@number, @level) != @settled { resume() }
 }
 
 pub fn open_level(next: Number) {
@@ -168,7 +131,8 @@ pub fn open_level(next: Number) {
     resume()
   }
 
-  change_save(it => it.current = next)
+  @saved.change(it => it.current = next)
+  follow_save()
 }
 
 fn begin_move() {
