@@ -1,5 +1,6 @@
 // Works out the guide's advice while it's on. Only `do_it` changes the game.
 import worker
+import ./drags
 import ./game
 import ./rules/advice { Advice, advise }
 import ./rules/glacier { Glacier }
@@ -14,7 +15,7 @@ pub var answer: Answer? = none
 pub live can_do_it = @answer is some(found)
   and found.advice is not none
   and found.glacier == game.glacier
-  and not game.is_dragging
+  and not drags.is_any_under_way
 
 pub fn do_it() {
   if @can_do_it and @answer?.advice is some(advice) { game.follow_advice(advice) }

@@ -1,5 +1,6 @@
 // The line over the map, which says what to try next, or why something didn't work.
 import icons { Icon }
+import ./drags
 import ./game
 import ./rules/glacier { Refusal }
 import ./rules/progress { Number }
@@ -14,13 +15,13 @@ table explain(refusal: Refusal) -> Str {
   :out_of_range => "That's as far as it goes."
 }
 
-live problem = if game.refusal is none { game.planned_refusal } else { game.refusal }
+live problem = if game.refusal is none { drags.planned_refusal } else { game.refusal }
 
 live suggestion = suggest()
 
 fn suggest() -> Str {
-  if game.planned is not none { return "Let go to cut. The hinge will be at the far side." }
-  if game.drag is some(:cutting(_)) {
+  if drags.planned is not none { return "Let go to cut. The hinge will be at the far side." }
+  if drags.on_map is some(:cutting(_)) {
     return "Drag across the ice, from one side toward the other."
   }
 
@@ -44,7 +45,7 @@ fn suggest() -> Str {
 }
 
 pub view Coach() {
-  live is_won = game.verdict.is_solved() and game.drag is none
+  live is_won = game.verdict.is_solved() and drags.on_map is none
 
   if game.saved.is_damaged {
     <p class="notice" role="alert">"Some saved progress couldn't be read."</p>

@@ -381,6 +381,16 @@ test "healing a cut in the middle of a swing ends the drag" {
   expect readings(tab)[0] == "29°"
 }
 
+test "a slider that went from under the pointer works as usual when it comes back" {
+  tab = open_first_crack(10)
+  start_opening_drag(tab, 10.0, 20.0)
+  tab.press("backspace")
+  end_drag(tab, :mouse_up_far_away)
+  tab.click("Undo")
+  tab.type("Opening", "29")
+  expect readings(tab)[0] == "29°" and score(tab, 1) == "1 cut, par 1"
+}
+
 test "B finishes a drag first, and so brings back its ice if that solves the valley" {
   (dragged, brought_back, undone) = each((60, "29", "60"), (33, "33", "10"))
   tab = open_first_crack(29)

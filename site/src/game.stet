@@ -1,9 +1,8 @@
-// The level that's being played, and the player's moves.
+// The level that's being played, and the player's moves. Those made by dragging are in drags.stet.
 import extra/undo { History }
+import ./drags
 import ./rules/advice { Advice }
-import ./rules/cut { Cut, Knob }
-import ./rules/drag { Drag, Plan, cut_along }
-import ./rules/geometry { Point }
+import ./rules/cut { Cut }
 import ./rules/glacier { Glacier, Refusal }
 import ./rules/level { judge }
 import ./rules/levels { level_at }
@@ -19,6 +18,7 @@ pub live level = level_at(@number)
 // The ice as the last finished move left it. A drag that's called off goes back to this.
 pub var settled = @saved.progress.resume(@number, @level)
 
+// The ice as it lies, which a drag may be in the middle of changing.
 pub var glacier = @settled.glacier
 
 // A glacier keeps to its own slab's allowance, so that slab has to be the level's.
@@ -27,29 +27,16 @@ tested claim @glacier.slab == @level.slab and @settled.glacier.slab == @level.sl
 // Each move builds on what's saved, so it can't wipe what another tab has made.
 tested claim @settled == @saved.progress.resume(@number, @level)
 
-pub var drag: Drag? = none
-
-// The browser goes on dragging a slider whatever the game does, and by then another cut may be
-// selected. So whatever ends a drag from outside adds to this count, which a held slider watches.
-pub var interruptions = 0
-
-// How many sliders are being dragged, which they may be before they've moved.
-var held_sliders = 0
-
-pub live is_dragging = @drag is not none or @held_sliders > 0
-
 pub var history = History<Ice>.new()
 
 // Whenever there are cuts, one is selected, even if the one that was chosen has since gone.
 var chosen: Size = 0
 
 // A cut that's being dragged is selected meanwhile, and is chosen unless the drag is called off.
-live held: Size? = @drag?.cut()
-
 pub live selected: Size? = if @glacier.cuts.is_empty() {
   none
 } else {
-  min(@held else @chosen, @glacier.cuts.size - 1)
+  min(drags.dragged_cut else @chosen, @glacier.cuts.size - 1)
 }
 
 // Why the latest move was refused, or stopped short.
@@ -66,33 +53,32 @@ pub live verdict = judge(@glacier, @valley, @level.pools)
 pub live remembered_ice: Ice? = @saved.progress.remembered_ice(@number, @level)
 pub live can_go_back = @remembered_ice is some(ice) and ice.glacier.cuts != @glacier.cuts
 
-// The cut that letting go would make.
-pub live planned: Plan? = if @drag is some(:cutting(stroke)) {
-  cut_along(@glacier, stroke)
-} else {
-  none
-}
-
-pub live planned_refusal: Refusal? = if @planned is some(plan) {
-  @glacier.refusal_of(plan.cut)
-} else {
-  none
-}
-
 task forget_refusal {
-  restart on @refusal, @drag
+  restart on @refusal, drags.on_map
 
-  if @refusal is none or @drag is not none { return }
+  if @refusal is none or drags.on_map is not none { return }
   await sleep(3500ms)
   @refusal = none
 }
 
-// Finishes whatever move is under way, as one step for Undo. Every other move begins with this, so
-// a drag never outlives the cut that it holds.
+// Every move but a slider's begins with this, so a drag never outlives the cut that it's changing.
+pub fn begin_move() {
+  drags.finish_all()
+  @refusal = none
+}
+
+// A drag changes the ice with this, as far as the rules let it.
+pub fn shape(change: fn(edit Glacier) -> Refusal?) { @refusal = change(edit @glacier) }
+
+// Ends a move. If the ice has changed, that's one step for Undo.
 pub fn settle() {
-  @chosen = @held else @chosen
-  @drag = none
   if @glacier.cuts != @settled.glacier.cuts { step_to(Ice(@glacier, @settled.is_marked)) }
+}
+
+// Takes back whatever has been done to the ice since the last finished move.
+pub fn put_back() {
+  @glacier = @settled.glacier
+  @refusal = none
 }
 
 fn step_to(take ice: Ice) {
@@ -112,8 +98,7 @@ fn save() {
 fn resume() {
   @settled = @saved.progress.resume(@number, @level)
   @glacier = @settled.glacier
-  @drag = none
-  @interruptions += 1
+  drags.drop_all()
   @history.clear()
 }
 
@@ -135,38 +120,15 @@ pub fn open_level(next: Number) {
   follow_save()
 }
 
-fn begin_move() {
-  settle()
-  @interruptions += 1
-  @refusal = none
-}
-
-pub fn press(at: Point, reach: F64) {
-  begin_move()
-  @drag = Drag.begin(@glacier, @selected, at, reach)
-}
-
-pub fn move(to: Point) {
-  if edit @drag is some(drag) { @refusal = drag.follow(edit @glacier, to) }
-}
-
-pub fn release() {
-  if @planned is some(plan) { add_cut(plan.cut) } else { settle() }
-}
-
-// Calls off whatever drag is under way, on the map or on a slider.
-pub fn cancel_drag() {
-  @glacier = @settled.glacier
-  @drag = none
-  begin_move()
-}
-
+// Picking a cut is a move, so it finishes any drag.
 pub fn select(index: Size) {
   begin_move()
-  @chosen = index
+  choose(index)
 }
 
-fn add_cut(cut: Cut) {
+pub fn choose(index: Size) { @chosen = index }
+
+pub fn add_cut(cut: Cut) {
   begin_move()
   @chosen = @glacier.add(cut) catch refusal {
     @refusal = refusal
@@ -177,24 +139,6 @@ fn add_cut(cut: Cut) {
 }
 
 pub fn add_spare_cut() { add_cut(@glacier.spare_cut()) }
-
-// A slider calls this as it moves, and `settle` when it's let go.
-pub fn adjust(knob: Knob, value: Int) {
-  if @drag is not none { settle() }
-  index = @selected else return
-  @refusal = @glacier.adjust(index, knob, value)
-}
-
-// A key's change to a slider is a finished move.
-pub fn nudge(knob: Knob, value: Int) {
-  adjust(knob, value)
-  settle()
-  @interruptions += 1
-}
-
-pub fn hold_slider() { @held_sliders += 1 }
-
-pub fn release_slider() { @held_sliders -= 1 }
 
 pub type Change = toggle_fork | switch_sides | heal
 

@@ -1,5 +1,6 @@
 // The keyboard's shortcuts.
 import widgets/shortcuts { Command, Listener }
+import ./drags
 import ./game
 
 pub type Shortcut =
@@ -41,6 +42,6 @@ pub fn press(event: KeyEvent) {
     :back_to_solved => game.back_to_solved()
     :hint => game.next_hint()
     :guide => game.toggle_guide()
-    :cancel => game.cancel_drag()
+    :cancel => drags.call_off()
   }
 }

@@ -1,4 +1,5 @@
 // What the player takes hold of, and the cut that's being drawn.
+import ../drags
 import ../game
 import ../rules/drag { handles }
 import ./paths
@@ -18,12 +19,12 @@ pub view Handles() {
 }
 
 pub view Saw() {
-  if game.drag is some(:cutting(stroke)) {
+  if drags.on_map is some(:cutting(stroke)) {
     <path class="stroke" d={paths.lines([stroke])}/>
   }
-  if game.planned is some(plan) {
+  if drags.planned is some(plan) {
     line = plan.line
-    <g class="planned" class.refused={game.planned_refusal is not none}>
+    <g class="planned" class.refused={drags.planned_refusal is not none}>
       <path d={paths.lines([line])}/>
       <circle cx={line.to.x} cy={line.to.y} r="7"/>
     </g>

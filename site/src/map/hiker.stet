@@ -1,5 +1,6 @@
 // The hiker, her camp, her trail and the flag. She sets off whenever the ice is at rest in the
 // valley.
+import ../drags
 import ../game
 import ../rules/footing { camp_spot, flag_spot }
 import ../rules/geometry { Point, length_along, point, point_along }
@@ -10,7 +11,7 @@ import ./screen { Upright }
 const pace = 260.0
 
 live trail = game.verdict.hike.trail()
-live can_set_off = game.verdict.contact.is_clear() and game.drag is none
+live can_set_off = game.verdict.contact.is_clear() and drags.on_map is none
 
 var walked = 0.0
 

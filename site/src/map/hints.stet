@@ -1,5 +1,6 @@
 // Outlines of where the ice could go, and arrows that show a new player the two gestures.
 import ../adviser
+import ../drags
 import ../game
 import ../rules/geometry { Segment, point }
 import ./paths
@@ -29,7 +30,7 @@ const cutting_arrow = Segment { from: point(545.0, 130.0), to: point(545.0, 280.
 const swinging_arrow = Segment { from: point(930.0, 250.0), to: point(880.0, 450.0) }
 
 pub view Lesson() {
-  if game.number == 1 and game.drag is none {
+  if game.number == 1 and drags.on_map is none {
     match game.glacier.cuts {
       [] => <Arrow line={cutting_arrow}/>
       [cut] if cut.opening == 0 and cut.side == :left and cut.position < 700 => <Arrow

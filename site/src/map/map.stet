@@ -1,4 +1,5 @@
 // The map that the game is played on.
+import ../drags
 import ../game
 import ../rules/geometry { Point, point }
 import ./controls { Handles, Saw }
@@ -11,27 +12,20 @@ import ./screen
 import ./terrain { Pillars, Terrain }
 
 pub view ValleyMap() {
-  // The pointer that's dragging. A second finger is ignored.
-  var pointer: Int? = none
-
-  fn is_dragging(event: PointerEvent) -> Bool { game.drag is not none and @pointer == event.id }
-
-  fn press(event: PointerEvent) {
-    if event.button != 0 or (game.drag is not none and @pointer != event.id) { return }
-    @pointer = event.id
-    game.press(position_of(event), reach_of(event))
-  }
-
   <Terrain valley={game.valley} light={Light.all[(game.number - 1) % Light.all.size]}/>
   <svg
     class="board"
     viewBox={screen.camera.view_box()}
     role="img"
     aria-label="Map of the valley"
-    on.pointerdown={press(event)}
-    on.pointermove={if is_dragging(event) { game.move(position_of(event)) }}
-    on.pointerup={if is_dragging(event) { game.release() }}
-    on.pointercancel={if is_dragging(event) { game.cancel_drag() }}
+    on.pointerdown={
+      if event.button == 0 {
+        drags.press_map(event.id, position_of(event), reach_of(event))
+      }
+    }
+    on.pointermove={if drags.is_on_map(event.id) { drags.move_on_map(position_of(event)) }}
+    on.pointerup={if drags.is_on_map(event.id) { drags.release_map() }}
+    on.pointercancel={if drags.is_on_map(event.id) { drags.call_off() }}
   >
     <g transform={screen.camera.transform()}>
       <Gaps/>

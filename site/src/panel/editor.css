@@ -26,10 +26,6 @@ header :global([role="tab"][aria-selected="true"]) { background: var(--chosen); 
 .editor :global([role="tabpanel"]) { margin: 0; padding: 0; }
 
 .sliders { display: grid; gap: 0.2rem; margin-block: 0.7rem; }
-label { display: grid; grid-template-columns: 5.4rem minmax(0, 1fr) 3.2rem; align-items: center; gap: 0.4rem; }
-label > * { grid-column: auto; }
-input { width: 100%; height: 1.7rem; min-height: 0; }
-.reading { color: #b9c3dc; font-variant-numeric: tabular-nums; text-align: right; }
 
 .changes { display: flex; gap: 0.4rem; }
 .changes button { flex: 1 1 auto; }

@@ -2,9 +2,9 @@
 import icons { Icon }
 import widgets/tabs
 import ../game
-import ../rules/cut { Cut, Knob, least_spread, most_opening, most_slant, most_spread }
+import ../rules/cut { Cut, least_spread, most_opening, most_slant, most_spread }
 import ../rules/glacier { head_room, snout_room }
-import ./words { name_of, reading }
+import ./slider { Slider }
 
 pub view CutEditor() {
   <section class="editor" aria-label="Cuts" tabindex="-1">
@@ -52,62 +52,6 @@ view Sliders(cut: Cut) {
     <Slider cut={cut} knob={:position} least={head_room} most={@last_position}/>
     <Slider cut={cut} knob={:slant} least={-most_slant} most={most_slant}/>
   </div>
-}
-
-// The browser reports no change if a drag ends where it began. When it takes a touch over to
-// scroll, it cancels the pointer, but may go on moving the slider until the finger lifts.
-view Slider(cut: Cut, knob: Knob, least: Int, most: Int) {
-  // While a pointer holds the slider, this is the count of interruptions from when it took hold.
-  var held_since: Int? = none
-  live is_over = @held_since is some(count) and count != game.interruptions
-
-  // An input doesn't say where it came from, so this goes by the last thing that the slider heard.
-  var is_by_key = false
-
-  // This also ends if the slider goes from under the pointer, as when its cut is healed.
-  task report_drag {
-    run while @held_since is not none and not @is_over
-
-    game.hold_slider()
-    _release = on_exit(() => game.release_slider())
-    await until @held_since is none
-  }
-
-  fn take_hold() {
-    @held_since = game.interruptions
-    @is_by_key = false
-  }
-
-  fn move_to(value: Int) {
-    if @is_by_key { game.nudge(knob, value) } else if not @is_over { game.adjust(knob, value) }
-  }
-
-  fn let_go() {
-    @held_since = none
-    game.settle()
-  }
-
-  // With this handler too, the input would capture the pointer, which is the browser's job here.
-  <label on.pointermove={@is_by_key = false}>
-    <span>{name_of(knob)}</span>
-    <input
-      type="range"
-      aria-label={name_of(knob)}
-      aria-valuetext={reading(cut, knob)}
-      min={least}
-      max={most}
-      value={cut.get(knob)}
-      on.pointerdown={if event.button == 0 { take_hold() }}
-      on.keydown={@is_by_key = true}
-      on.input={move_to(value)}
-      on.change={if @held_since is none { game.settle() }}
-      on.pointerup={let_go()}
-      on.pointercancel={if not @is_over { game.cancel_drag() }}
-      on.touchend={let_go()}
-      on.touchcancel={let_go()}
-    />
-    <span class="reading">{reading(cut, knob)}</span>
-  </label>
 }
 
 view Changes(cut: Cut) {
