@@ -1,5 +1,5 @@
 import test_tabs { css }
-import ./player { open_game }
+import ./player { open_game, praise, readings, valley }
 
 with test_tabs
 
@@ -10,6 +10,19 @@ test "the first valley has one straight slab, which runs onto the rock" {
   expect tab.attribute(css(".section"), "transform")
     == "translate(130.00,250.00) rotate(0) translate(0.00,-40.00)"
   expect tab.attribute(css(".scrapes"), "d") != ""
+}
+
+test "README.md's steps solve the first valley" {
+  tab = open_game()
+  tab.click("Add a cut")
+  expect readings(tab)[1] == "46.0 m"
+  tab.type("Position", "417")
+  for _ in 0..2 { tab.press_in("Position", "left") }
+  tab.type("Opening", "29")
+  expect readings(tab) == ["29°", "41.5 m", "square"] and praise(tab) == "Solved on par, in 1 cut"
+  expect tab.is_visible("The hiker's widest step is 0.71 m")
+  tab.click("Next valley")
+  expect valley(tab) == "The Dogleg"
 }
 
 test "the help opens and closes, and its keys don't reach the ice behind it" {
