@@ -1,4 +1,4 @@
-import test_tabs { BrowserTab, css }
+import test_tabs { css }
 import ../player {
   coaching, cut_first_valley, drag, go_to, make_cut, open_game, placement, play_solution, point_at,
   readings, start_drag,

@@ -1,4 +1,4 @@
-import test_tabs { BrowserTab, css, wait }
+import test_tabs { css, wait }
 import ../player { coaching, go_to, make_cut, open_game, placement, readings }
 import ../rules/cut { Cut, Fork }
 

@@ -1,7 +1,7 @@
 import test_tabs { BrowserTab, css }
 import ../player {
-  advice, do_it, go_to, ice, is_marked, make_cut, open_game, play_solution, point_at, praise,
-  readings, score, selected, start_drag,
+  advice, do_it, go_to, ice, is_marked, make_cut, open_game, play_solution, point_at,
+  point_at_opening, praise, readings, score, selected, start_drag,
 }
 import ../rules/cut { Cut, Fork }
 import ../rules/samples { left, right }
@@ -220,7 +220,7 @@ test "Do it can't be pressed during a slider's drag, and the advice follows anot
   expect advice(tab) == to_26 and tab.is_enabled("Do it")
 
   // This takes hold of the thumb, without moving it.
-  tab.point_at("Opening", 8.0 + (tab.bounding_box("Opening").width - 16.0) / 9.0, 12.0)
+  point_at_opening(tab, 10.0)
   tab.pointer_down()
   expect tab.value("Opening") == "10" and tab.is_disabled("Do it")
   tab.point_at("Opening", 80.0, 12.0)
